@@ -12,3 +12,6 @@ pub type Change = darkened | cleared(shade: u32)
 
 // What the hardware latches for one interrupt.
 pub data Edge { at: Time, beam: Beam, change: Change }
+
+// Touching tablets ride up on each other by at most this much of the shorter one's length.
+pub const max_overlap_percent = 25
