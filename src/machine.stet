@@ -15,3 +15,9 @@ pub data Edge { at: Time, beam: Beam, change: Change }
 
 // Touching tablets ride up on each other by at most this much of the shorter one's length.
 pub const max_overlap_percent = 25
+
+// The tablet sizes that fit the chute.
+pub type Millimeters = Decimal(2) where 1 <= it <= 50
+
+// Pieces slide down the chute at about 1 m/s.
+pub const micros_per_mm = 1000
