@@ -21,3 +21,22 @@ pub type Millimeters = Decimal(2) where 1 <= it <= 50
 
 // Pieces slide down the chute at about 1 m/s.
 pub const micros_per_mm = 1000
+
+// No piece takes more than this much longer, or shorter.
+pub const fall_jitter_percent = 2
+
+// The gate is this far below the beams, so each part of a piece reaches it between these two times
+// after it has passed them.
+pub const drop_mm = 60
+pub const shortest_drop = drop_mm * micros_per_mm * (100 - fall_jitter_percent) / 100
+pub const longest_drop = drop_mm * micros_per_mm * (100 + fall_jitter_percent) / 100
+
+// How long a part of the machine takes to respond, in microseconds.
+pub type Delay = Int where 0 <= it <= 10_000_000
+
+// A Time with some delays added to it.
+pub type Deadline = Int where 0 <= it <= 1 << 61
+
+// The timer moves the gate by itself at these times, so a late main loop can't delay it. Each move
+// takes effect after the gate's delay. While the gate is shut, pieces slide into a holding cup.
+pub data GateTimer { open_at: Deadline? = none, shut_at: Deadline? = none }
