@@ -1,0 +1,75 @@
+// What's recorded about one bottle, and whether that's good enough to pass.
+must only panic explicitly
+
+import ./classifier { Finding }
+import ./gate { Destination }
+
+pub type OrderSize = Int where it >= 1
+
+pub type Doubt =
+  | fragment
+  | unclear_shadow
+  | caught_at_gate
+  | garbled_edges
+  | queue_overflow
+  | no_calibration
+
+const doubt_kinds = Doubt.all.size
+
+pub type Bottle {
+  pub readonly ordered: OrderSize,
+  pub readonly count: Size = 0,
+  doubts: [Size; doubt_kinds] = [0; doubt_kinds],
+}
+  // A doubt is never withdrawn, and the order never changes to suit the count.
+  claim every method {
+    @ordered == old @ordered and every doubt: Doubt { @times(doubt) >= (old self).times(doubt) }
+  }
+
+pub fn Bottle.new(ordered: OrderSize) -> Bottle { Bottle { ordered } }
+
+pub fn Bottle.times(self, doubt: Doubt) -> Size { @doubts[Int(doubt)] }
+
+pub fn Bottle.passes(self) -> Bool {
+  claim result == (@count == @ordered and every doubt in Doubt.all { @times(doubt) == 0 })
+
+  @count == @ordered and @doubts.all(times => times == 0)
+}
+
+pub fn Bottle.raise(edit self, doubt: Doubt) {
+  claim @times(doubt) > 0 and not @passes()
+
+  @doubts[Int(doubt)] += 1
+}
+
+pub fn Bottle.record(edit self, finding: Finding, destination: Destination) {
+  claim @count
+    == old @count + match finding {
+      :tablets(n) | :unclear(n) if destination is :bottle => n
+      else => 0
+    }
+
+  claim if finding is not :tablets(_) or destination is :unsure {
+    any doubt in Doubt.all { @times(doubt) > 0 }
+  } else {
+    @doubts == old @doubts
+  }
+
+  tablets = match finding {
+    :tablets(count) => count
+    :fragment => {
+      @raise(:fragment)
+      0
+    }
+    :unclear(estimate) => {
+      @raise(:unclear_shadow)
+      estimate
+    }
+  }
+
+  match destination {
+    :bottle => @count = Size.of(@count + tablets) else panic("no bottle is fed 2^56 tablets")
+    :held => {}
+    :unsure => @raise(:caught_at_gate)
+  }
+}
