@@ -40,3 +40,12 @@ pub type Deadline = Int where 0 <= it <= 1 << 61
 // The timer moves the gate by itself at these times, so a late main loop can't delay it. Each move
 // takes effect after the gate's delay. While the gate is shut, pieces slide into a holding cup.
 pub data GateTimer { open_at: Deadline? = none, shut_at: Deadline? = none }
+
+// How hard the tray vibrates, as a percentage of its most.
+pub type Drive = Int where 0 <= it <= 100
+
+// All that the firmware tells the hardware.
+pub data Outputs { drive: Drive, gate: GateTimer }
+
+// Whatever has left the tray is past the gate within this many microseconds.
+pub const chute_clearing_time = 320_000

@@ -1,0 +1,21 @@
+// Chooses how hard to shake the tray. Tablets touch far less often on a slow one, so slowing down
+// lets the last tablet fall alone, with room for the gate to shut behind it.
+must not panic
+
+import ../machine { Drive }
+import ../settings { Settings }
+
+pub fn drive_for(remaining: Int, settings: Settings) -> Drive {
+  claim (result == 0) == (remaining <= 0)
+
+  if remaining <= 0 { return 0 }
+  if remaining <= settings.slow_at { settings.slow } else { settings.fast }
+}
+
+pub proof fn never_speeds_up(earlier: Int, later: Int, settings: Settings) {
+  require later <= earlier
+
+  claim drive_for(later, settings) <= drive_for(earlier, settings)
+}
+
+expect [7, 6, 1, 0, -1].map(remaining => drive_for(remaining, Settings {})) == [80, 20, 20, 0, 0]

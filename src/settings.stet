@@ -1,0 +1,21 @@
+// The settings under test. The comments on the fields are the command's help.
+import ./machine { Drive }
+import ./firmware/calibration { SampleCount }
+import ./firmware/classifier { Tolerance }
+import ./firmware/edge_queue { Depth }
+
+pub type FeedLevel = Drive where it >= 1
+pub type Lag = Duration where 0s <= it <= 10s
+pub type Period = Duration where 1us <= it <= 10s
+
+pub data Settings {
+  fast: FeedLevel = 80,       // the tray's drive for most of a bottle
+  slow: FeedLevel = 20,       // its drive while learning, and near the target
+  slow_at: Size = 6,          // slow down when this many tablets are left
+  tolerance: Tolerance = 12,  // how far a shadow may be from normal
+  samples: SampleCount = 15,  // learn a product from this many shadows
+  queue: Depth = 16,          // how many edges the event queue holds
+  poll: Period = 1ms,         // how often the main loop empties the queue
+  gate_delay: Lag = 20ms,     // how long the gate takes to move
+  coast: Lag = 300ms,         // how long the tray takes to stop from full drive
+} where slow <= fast, "--slow is above --fast"
