@@ -1,0 +1,172 @@
+// The firmware's state machine, which fills one bottle. The hardware calls `on_edge` for each
+// interrupt, and the main loop calls `poll` and then writes `outputs` to the hardware.
+//
+// Each bottle gets a new Counter, and nothing but the calibration is handed on.
+must only panic explicitly
+
+import ../machine { Deadline, Edge, Outputs, Time, chute_clearing_time }
+import ../settings { Settings }
+import ./bottle { Bottle, Doubt, OrderSize }
+import ./calibration { Calibration, Learner, Product }
+import ./edge_queue { EdgeQueue }
+import ./feed
+import ./gate { Gate }
+import ./shadows { Shadow, Tracker }
+
+type Phase =
+  | learning                  // The tray runs slowly, with the gate shut.
+  | opening(until: Deadline)  // The tray is off until the gate is open.
+  | filling
+  | settling(until: Deadline)  // The tray coasts to a stop, and what still falls is judged.
+  | done
+
+pub type Counter {
+  settings: Settings,
+  product: Product,
+  queue: EdgeQueue,
+  tracker: Tracker = Tracker(),
+  learner: Learner,
+  pub readonly calibration: Calibration? = none,
+  gate: Gate,
+  bottle: Bottle,
+  phase: Phase = :learning,
+}
+  claim @learner.product == @product
+  claim if @calibration is some(known) { known.product == @product }
+  claim if @phase is :done and @queue.has_overflowed { @bottle.times(:queue_overflow) > 0 }
+  claim if @phase is :learning { @calibration is none and @bottle.count == 0 }
+  claim if @phase is :done { @queue.size == 0 }
+  claim every method {
+    every doubt: Doubt { @bottle.times(doubt) >= (old @bottle).times(doubt) }
+  }
+
+// `previous` is the last bottle's calibration, which is dropped unless it's for the same product.
+pub fn Counter.new(
+  settings: Settings,
+  product: Product,
+  ordered: OrderSize,
+  previous: Calibration?,
+) -> Counter {
+  claim never allocates
+
+  var counter = Counter {
+    settings,
+    product,
+    queue: EdgeQueue(settings.queue),
+    learner: Learner(product, settings.samples),
+    gate: Gate(settings.gate_delay.micros()),
+    bottle: Bottle(ordered),
+  }
+
+  if previous is some(known) and known.product == product { counter.start_filling(known, 0, 0) }
+  counter
+}
+
+// The interrupt handler. Interrupts are masked once the bottle is finished.
+pub fn Counter.on_edge(edit self, edge: Edge) {
+  claim never allocates
+  claim terminates
+  claim @phase is :done or @queue.has_overflowed or @queue.size == old @queue.size + 1
+
+  if @phase is not :done { @queue.push(edge) }
+}
+
+// One pass of the main loop.
+pub fn Counter.poll(edit self, now: Time) {
+  claim never allocates
+  claim terminates
+  claim @queue.size == 0 and @queue.has_overflowed == old @queue.has_overflowed
+
+  while @queue.pop() is some(edge) {
+    decreases @queue.size
+
+    match @tracker.add(edge) {
+      :unfinished => {}
+      :finished(shadow) => if @phase is :learning { @learn(shadow, now) } else { @judge(shadow) }
+      :garbled => @bottle.raise(:garbled_edges)
+    }
+
+    if @bottle.count >= @bottle.ordered { @stop(now) }
+  }
+
+  // With edges missing the count means nothing, so there's no point in feeding more.
+  if @queue.has_overflowed and @bottle.times(:queue_overflow) == 0 {
+    @bottle.raise(:queue_overflow)
+    @stop(now)
+  }
+
+  if @phase is :opening(until) and now >= until { @phase = :filling }
+  if @phase is :settling(until) and now >= until {
+    if @tracker.is_dark() { @bottle.raise(:garbled_edges) }
+    @phase = :done
+  }
+}
+
+pub fn Counter.outputs(self) -> Outputs {
+  claim never allocates
+  claim if @bottle.count >= @bottle.ordered { result.drive == 0 }
+
+  drive = match @phase {
+    :learning => @settings.slow
+    :filling => feed.drive_for(@bottle.ordered - @bottle.count, @settings)
+    :opening(_) | :settling(_) | :done => 0
+  }
+
+  Outputs { drive, gate: @gate.timer }
+}
+
+// The time at which `poll` next has work to do, if no edge comes first.
+pub fn Counter.wake_at(self) -> Deadline? {
+  match @phase {
+    :opening(until) | :settling(until) => until
+    :learning | :filling | :done => none
+  }
+}
+
+pub fn Counter.finished_bottle(self) -> Bottle? {
+  // An overflowed queue sends the bottle for review, and no verdict comes with edges still unread.
+  claim if result is some(finished) and @queue.has_overflowed { not finished.passes() }
+  claim if result is not none { @queue.size == 0 }
+
+  if @phase is :done { @bottle } else { none }
+}
+
+fn Counter.learn(edit self, shadow: Shadow, now: Time) {
+  match @learner.add(shadow.shape, @settings.tolerance) {
+    :needs_more => {}
+    :learned(learned) => @start_filling(learned, now, @settling_time())
+    :inconsistent => {
+      @bottle.raise(:no_calibration)
+      @stop(now)
+    }
+  }
+}
+
+fn Counter.judge(edit self, shadow: Shadow) {
+  claim if @calibration is some(known) {
+    known.classify(@product, shadow.shape, @settings.tolerance) is :tablets(_)
+      or any doubt in Doubt.all { @bottle.times(doubt) > 0 }
+  }
+
+  // Without a calibration, the gate never opens and the bottle is already in doubt.
+  known = @calibration else return
+  finding = known.classify(@product, shadow.shape, @settings.tolerance)
+  @bottle.record(finding, @gate.route(shadow))
+}
+
+fn Counter.start_filling(edit self, known: Calibration, now: Time, pause: Size) {
+  proved require known.product == @product
+
+  @calibration = known
+  @gate.open(now + pause)
+  @phase = :opening(now + pause + @settings.gate_delay.micros())
+}
+
+fn Counter.stop(edit self, now: Time) {
+  if @phase is :settling(_) | :done { return }
+  @gate.shut(now)
+  @phase = :settling(now + @settling_time())
+}
+
+// How long things keep moving after the tray is switched off.
+fn Counter.settling_time(self) -> Size { @settings.coast.micros() + chute_clearing_time }

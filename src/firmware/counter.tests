@@ -1,0 +1,126 @@
+// These tests play the hardware's part by hand.
+import ../machine { Beam }
+import ./calibration { ProductId }
+
+const aspirin = Product { id: ProductId(0), length: 8 }
+const lookalike = Product { id: ProductId(1), length: 8 }
+const quick = Settings { samples: 3, slow_at: 2, queue: 4 }
+
+// A size is a percentage of one tablet.
+table Fall      | size: Int | tablets: Int | is_doubtful: Bool {
+  single        | 100       | 1            | false
+  pair          | 200       | 2            | false
+  fragment      | 50        | 0            | true
+  with_fragment | 150       | 1            | true
+}
+
+type Hand { counter: Counter, now: Time = 0 }
+
+fn Hand.wait(edit self, micros: Int) {
+  @now += micros
+  @counter.poll(@now)
+}
+
+fn Hand.interrupt(edit self, fall: Fall) {
+  for beam in Beam.all { @counter.on_edge(Edge { at: @now, beam, change: :darkened }) }
+  @now += 80 * fall.size
+  shade = u32(300 * fall.size)
+  for beam in Beam.all {
+    @counter.on_edge(Edge { at: @now, beam, change: :cleared(shade) })
+  }
+}
+
+fn Hand.drop(edit self, fall: Fall) {
+  @interrupt(fall)
+  @wait(10_000)
+}
+
+fn Hand.drive(self) -> Int { @counter.outputs().drive }
+
+fn Hand.finish(edit self) -> Bottle {
+  @wait(1_000_000)
+  @counter.finished_bottle() else panic("the bottle isn't finished")
+}
+
+fn ready_for(ordered: OrderSize) -> Hand {
+  var hand = Hand { counter: Counter(quick, aspirin, ordered, none) }
+  for _ in 0..3 {
+    expect hand.drive() == 20 and hand.counter.outputs().gate.open_at is none
+    hand.drop(:single)
+  }
+
+  expect hand.drive() == 0
+  hand.wait(1_000_000)
+  hand
+}
+
+test "the feed runs fast, then slowly, then stops" {
+  var hand = ready_for(4)
+  for drive in [80, 80, 20, 20] {
+    expect hand.drive() == drive
+    hand.drop(:single)
+  }
+
+  expect hand.drive() == 0 and hand.counter.finished_bottle() is none
+  expect hand.finish().passes()
+}
+
+type SmallOrder = Int where 1 <= it <= 8
+
+test "a bottle passes if it's exact and nothing was doubtful, and not otherwise" (
+  ordered: SmallOrder,
+  falls: List<Fall>,
+) {
+  var hand = ready_for(ordered), count = 0, has_doubt = false
+  for fall in falls + List.filled(ordered, Fall.single) {
+    if count >= ordered { break }
+    hand.drop(fall)
+    count += fall.tablets
+    has_doubt = has_doubt or fall.is_doubtful
+  }
+
+  finished = hand.finish()
+  expect finished.count == count
+  expect finished.passes() == (count == ordered and not has_doubt)
+}
+
+test "what falls after the last tablet isn't counted, but is still judged" {
+  var hand = ready_for(1)
+  straggler = each(Fall.all)
+  hand.drop(:single)
+  hand.drop(straggler)
+  finished = hand.finish()
+  expect finished.count == 1 and finished.passes() == not straggler.is_doubtful
+}
+
+test "an overflow stops the feed and sends the bottle for review, even with the right count" {
+  var hand = ready_for(each(1, 5))
+  hand.interrupt(:single)
+  hand.drop(:single)
+  expect hand.drive() == 0
+  finished = hand.finish()
+  expect finished.count == 1 and finished.times(:queue_overflow) == 1 and not finished.passes()
+}
+
+test "a beam that's still dark at the end is a doubt" {
+  var hand = ready_for(1)
+  hand.drop(:single)
+  hand.counter.on_edge(Edge { at: hand.now, beam: :side, change: :darkened })
+  expect hand.finish().times(:garbled_edges) == 1
+}
+
+test "a calibration is kept for the same product, but not for another of the same size" {
+  learned = ready_for(1).counter.calibration
+  expect learned is not none
+  expect Counter(quick, aspirin, 5, learned).calibration == learned
+  other = Counter(quick, lookalike, 5, learned)
+  expect other.calibration is none and other.phase is :learning
+}
+
+test "if learning fails, the gate never opens" {
+  var hand = Hand { counter: Counter(quick, aspirin, 1, none) }
+  for fall in [Fall.single, :pair, :fragment, :single] { hand.drop(fall) }
+  finished = hand.finish()
+  expect finished.count == 0 and finished.times(:no_calibration) == 1
+  expect hand.counter.calibration is none and hand.counter.outputs().gate.open_at is none
+}
