@@ -168,5 +168,7 @@ fn Counter.stop(edit self, now: Time) {
   @phase = :settling(now + @settling_time())
 }
 
-// How long things keep moving after the tray is switched off.
-fn Counter.settling_time(self) -> Size { @settings.coast.micros() + chute_clearing_time }
+// How long the tray, the pieces and the gate keep moving after they're told to stop.
+fn Counter.settling_time(self) -> Size {
+  max(@settings.coast.micros() + chute_clearing_time, @settings.gate_delay.micros())
+}

@@ -124,3 +124,15 @@ test "if learning fails, the gate never opens" {
   expect finished.count == 0 and finished.times(:no_calibration) == 1
   expect hand.counter.calibration is none and hand.counter.outputs().gate.open_at is none
 }
+
+test "a bottle isn't finished until a slow gate has shut" {
+  learned = ready_for(1).counter.calibration
+  var hand = Hand { counter: Counter(Settings { gate_delay: 5s }, aspirin, 1, learned) }
+  hand.wait(4_999_999)
+  expect hand.drive() == 0
+  hand.wait(1)
+  hand.drop(:single)
+  hand.wait(4_999_999)
+  expect hand.counter.finished_bottle() is none
+  expect hand.finish().passes()
+}
