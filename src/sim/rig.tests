@@ -1,0 +1,31 @@
+const rough = Stock { length: 10, width: 8, thickness: 4, spread: 5, touching: 50, broken: 20 }
+
+// Shakes the tray for a second, and lets it come to rest.
+fn shake(stock: Stock, gate: GateTimer) -> (List<Edge>, Truth) {
+  var rig = Rig(stock, random.new(1), 300_000, 20_000), edges = List<Edge>()
+  rig.write(Outputs { drive: 100, gate })
+  rig.run_until(1_000_000, edge => edges.push(edge))
+  rig.write(Outputs { drive: 0, gate })
+  rig.run_until(1_300_000 + machine.chute_clearing_time, edge => edges.push(edge))
+  expect rig.is_at_rest()
+  (edges, rig.truth)
+}
+
+test "the beams darken and clear by turns, and time moves on" (stock: Stock) {
+  (edges, _) = shake(stock, GateTimer {})
+  expect edges.size > 0 and edges.size % 4 == 0
+  for index, edge in edges {
+    expect (edge.change is :darkened) == (index % 4 < 2)
+    if index >= 2 { expect edge.at > edges[index - 2].at }
+  }
+}
+
+test "the gate divides the pieces between the bottle and the cup, and loses none" {
+  (_, shut) = shake(rough, GateTimer {})
+  (_, open) = shake(rough, GateTimer { open_at: 0 })
+  (_, partly) = shake(rough, GateTimer { open_at: 200_000, shut_at: 700_000 })
+  expect shut == Truth { held: open.tablets + open.fragments }
+  expect open.held == 0 and open.fragments > 0
+  expect 0 < partly.tablets < open.tablets
+  expect partly.tablets + partly.fragments + partly.held == shut.held
+}
