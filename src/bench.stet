@@ -1,0 +1,55 @@
+// Wires the firmware to the simulated hardware, and fills one bottle after another.
+import random
+import ./firmware/bottle { Bottle, OrderSize }
+import ./firmware/calibration { Calibration, Product, ProductId }
+import ./firmware/counter { Counter }
+import ./machine { Time }
+import ./settings { Settings }
+import ./sim/hopper { Stock }
+import ./sim/rig { Rig, Truth }
+
+// What the firmware recorded, beside what really happened.
+pub data Outcome { bottle: Bottle, truth: Truth, micros: Time }
+
+// Whether the firmware was fooled into passing a bottle that doesn't hold just what was ordered.
+pub fn Outcome.is_wrong_pass(self) -> Bool {
+  @bottle.passes() and (@truth.tablets != @bottle.ordered or @truth.fragments > 0)
+}
+
+pub type Bench { settings: Settings, seed: Int, filled: Int = 0, calibration: Calibration? = none }
+
+pub fn Bench.new(settings: Settings, seed: Int) -> Bench { Bench { settings, seed } }
+
+pub fn Bench.fill(edit self, id: ProductId, stock: Stock, ordered: OrderSize) -> Outcome {
+  // Each bottle has its own random numbers, so a change in one doesn't reshuffle the rest.
+  rng = random.stream(@seed, @filled)
+  var rig = Rig(stock, rng, @settings.coast.micros(), @settings.gate_delay.micros())
+  var counter = Counter(@settings, Product { id, length: stock.length }, ordered, @calibration)
+  var now: Time = 0
+  loop {
+    rig.run_until(now, edge => counter.on_edge(edge))
+    counter.poll(now)
+    rig.write(counter.outputs())
+    if counter.finished_bottle() is some(bottle) {
+      if not rig.is_at_rest() {
+        panic("the firmware finished while pieces were still moving")
+      }
+
+      @calibration = counter.calibration
+      @filled += 1
+      return Outcome { bottle, truth: rig.truth, micros: now }
+    }
+
+    // Most passes of the main loop would find nothing to do, so skip to the first that does.
+    now = max(next_event(rig, counter), now + 1).round_up(@settings.poll.micros())
+  }
+}
+
+fn next_event(rig: Rig, counter: Counter) -> Int {
+  match (rig.next_edge_at(), counter.wake_at()) {
+    (some(edge), some(wake)) => min(edge, wake)
+    (some(edge), none) => edge
+    (none, some(wake)) => wake
+    (none, none) => panic("the firmware is waiting for a tablet with the tray off")
+  }
+}

@@ -1,0 +1,110 @@
+import ./firmware/bottle { Doubt }
+
+const aspirin = Stock { length: 7, width: 7, thickness: 3, spread: 2, touching: 20, broken: 0 }
+const caplet = Stock { ..aspirin, length: 14 }
+
+type SmallOrder = Int where 1 <= it <= 40
+
+fn fill_many(settings: Settings, stock: Stock) -> List<Outcome> {
+  var bench = Bench(settings, 1)
+  List.filled_by(200, _ => bench.fill(ProductId(0), stock, 28))
+}
+
+fn passes(outcomes: [Outcome]) -> Int { outcomes.count(outcome => outcome.bottle.passes()) }
+
+// The plain version of `Bench.fill`, which makes every pass of the main loop.
+fn fill_plainly(settings: Settings, seed: Int, stock: Stock, ordered: OrderSize) -> Outcome {
+  var rig = Rig(stock, random.new(seed), settings.coast.micros(), settings.gate_delay.micros())
+  var counter = Counter(settings, Product { id: ProductId(0), length: stock.length }, ordered, none)
+  var now = 0
+  loop {
+    rig.run_until(now, edge => counter.on_edge(edge))
+    counter.poll(now)
+    rig.write(counter.outputs())
+    if counter.finished_bottle() is some(bottle) {
+      return Outcome { bottle, truth: rig.truth, micros: now }
+    }
+
+    now += settings.poll.micros()
+  }
+}
+
+test "skipping idle passes changes nothing" {
+  settings = Settings {
+    poll: each(700us, 9ms, 150ms, 2s),
+    gate_delay: each(0s, 90ms),
+    coast: each(0s, 300ms),
+    queue: each(3, 16),
+  }
+
+  stock = Stock { ..aspirin, broken: each(5, 40) }
+  seed = each(0..3)
+  var bench = Bench(settings, seed)
+  expect bench.fill(ProductId(0), stock, 20) == fill_plainly(settings, seed, stock, 20)
+}
+
+test "without fragments, no settings pass a wrong bottle" (
+  settings: Settings,
+  drawn: Stock,
+  ordered: SmallOrder,
+  seed: Int,
+) {
+  var bench = Bench(settings, seed)
+  stock = Stock { ..drawn, spread: 2, broken: 0 }
+  for _ in 0..3 {
+    expect not bench.fill(ProductId(0), stock, ordered).is_wrong_pass()
+  }
+}
+
+test "any stock on any settings ends with the order reached, or a reason why not" (
+  settings: Settings,
+  stock: Stock,
+  ordered: SmallOrder,
+  seed: Int,
+) {
+  var bench = Bench(settings, seed)
+  filled = bench.fill(ProductId(0), stock, ordered).bottle
+  expect filled.count >= ordered
+    or filled.times(:queue_overflow) + filled.times(:no_calibration) > 0
+}
+
+test "slowing down is what lands on the exact count" {
+  expect fill_many(Settings {}, aspirin).count(outcome => outcome.truth.tablets == 28) >= 190
+  hurried = fill_many(Settings { slow_at: 0 }, aspirin)
+  expect hurried.count(outcome => outcome.truth.tablets > 28) >= 15
+  expect hurried.all(outcome => not outcome.is_wrong_pass())
+}
+
+test "the default settings catch fragments, and a loose tolerance lets them by" {
+  brittle = Stock { ..aspirin, broken: 2 }
+  outcomes = fill_many(Settings {}, brittle)
+  expect outcomes.count(outcome => outcome.truth.fragments > 0) > 50
+  expect outcomes.all(outcome => not outcome.is_wrong_pass())
+  expect fill_many(Settings { tolerance: 40 }, brittle).any(outcome => outcome.is_wrong_pass())
+}
+
+test "a slow main loop overflows a short queue, but not a long one" {
+  short = fill_many(Settings { poll: 100ms, queue: 8 }, aspirin)
+  expect short.all(outcome => outcome.bottle.times(:queue_overflow) == 1) and passes(short) == 0
+  long = fill_many(Settings { poll: 100ms, queue: 64 }, aspirin)
+  expect long.all(outcome => outcome.bottle.times(:queue_overflow) == 0)
+}
+
+test "a slow gate overfills, and the count says so" {
+  sure = fill_many(Settings { gate_delay: 150ms, slow_at: 0 }, aspirin)
+    .filter(outcome => Doubt.all.all(doubt => outcome.bottle.times(doubt) == 0))
+  expect sure.size > 50
+  expect sure.all(
+    outcome => outcome.bottle.count > 28 and outcome.bottle.count == outcome.truth.tablets
+  )
+}
+
+// By aspirin's calibration, each caplet would count as two touching tablets, with no doubt at all.
+test "each change of product learns again" {
+  var bench = Bench(Settings {}, 1)
+  for (id, learns) in [(0, true), (0, false), (1, true), (1, false), (0, true)] {
+    outcome = bench.fill(ProductId(id), [aspirin, caplet][id], 28)
+    expect (outcome.truth.held >= 15) == learns
+    expect outcome.bottle.passes() and outcome.truth.tablets == 28
+  }
+}
