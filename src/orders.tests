@@ -1,0 +1,30 @@
+const header = "product,length_mm,width_mm,thickness_mm"
+const twins = "{header}\na,7,7,3\nb,7,7,3\n"
+
+fn refusal(tablets: Str, orders: Str = "product,tablets") -> Text {
+  _ = read_orders(orders, read_catalog(tablets)) catch e { return "{e}" }
+  "accepted"
+}
+
+test "columns are found by name, and missing or empty ones get their defaults" {
+  catalog = read_catalog("broken_percent, {header},spread_percent\r\n1.5, a, 7.25, 6, 3,\r\n")
+  stock = Stock { length: 7.25, width: 6, thickness: 3, spread: 2, touching: 10, broken: 1.5 }
+  expect read_orders("tablets,product\n28,a", catalog)
+    == [Order { name: "a", id: ProductId(0), stock, tablets: 28, bottles: 1 }]
+}
+
+test "two products of the same size are still two products" {
+  orders = read_orders("product,tablets,bottles\na,1,2\nb,1,2\na,5,", read_catalog(twins))
+  expect orders[0].id != orders[1].id and orders[0].id == orders[2].id
+}
+
+test "mistakes are refused with their line" {
+  expect refusal("{twins}a,8,8,3") == "a is listed twice, on line 4"
+  expect refusal("{header},broken\na,7,7,3,5") == `unknown column "broken", on line 1`
+  expect refusal("{header}\na,0.99,7,3") == "length_mm: must be 1 to 50, on line 2"
+  expect refusal("{header}\n,7,7,3")
+    == "product: can't be blank, or have control characters, on line 2"
+  expect refusal(twins, "product,tablets\na,1\nc,1") == "no sizes were given for c, on line 3"
+  expect refusal(twins, "product,tablets\na,0") == "tablets: must be at least 1, on line 2"
+  expect refusal(twins, "product\na") == "tablets: there's no column with this name, on line 2"
+}
