@@ -1,0 +1,93 @@
+// Words the results: a line for each bottle as it's filled, and the totals at the end.
+import unicode
+import ./bench { Outcome }
+import ./firmware/bottle { Bottle, Doubt }
+import ./orders { Order }
+
+pub type Report {
+  name_width: Size,
+  number_width: Size,
+  bottles: Int = 0,
+  passed: Int = 0,
+  wrongly_passed: Int = 0,
+  micros: Int = 0,
+}
+
+pub fn Report.new(orders: [Order]) -> Report {
+  var name_width = "product".size, number_width = "bottle".size
+  for order in orders {
+    name_width = max(name_width, unicode.display_width(order.name))
+    number_width = max(number_width, "{order.tablets}".size)
+  }
+
+  Report { name_width, number_width }
+}
+
+pub fn Report.heading(self) -> Text {
+  [
+    @number("bottle"),
+    unicode.pad_end("product", @name_width),
+    @number("order"),
+    @number("count"),
+    "verdict",
+    @number("actual"),
+    @number("broken"),
+    @number("held"),
+    "seconds".pad_start(@number_width + 2),
+    "doubts\n",
+  ].join("  ")
+}
+
+// Adds a bottle to the totals, and returns its line.
+pub fn Report.add(edit self, name: Str, outcome: Outcome) -> Text {
+  @bottles += 1
+  @passed += Int(outcome.bottle.passes())
+  @wrongly_passed += Int(outcome.is_wrong_pass())
+  @micros += outcome.micros
+
+  warning = if outcome.is_wrong_pass() { " (WRONGLY PASSED)" } else { "" }
+  [
+    @number("{@bottles}"),
+    unicode.pad_end(name, @name_width),
+    @number("{outcome.bottle.ordered}"),
+    @number("{outcome.bottle.count}"),
+    if outcome.bottle.passes() { "pass   " } else { "REVIEW " },
+    @number("{outcome.truth.tablets}"),
+    @number("{outcome.truth.fragments}"),
+    @number("{outcome.truth.held}"),
+    seconds(outcome.micros).pad_start(@number_width + 2),
+    "{describe_doubts(outcome.bottle)}{warning}\n",
+  ].join("  ")
+}
+
+pub fn Report.summary(self) -> Text {
+  "\n{@bottles.with_noun("bottle")} in {seconds(@micros)} s: "
+    + "{@passed.with_commas()} passed ({@wrongly_passed.with_commas()} wrongly), "
+    + "{(@bottles - @passed).with_commas()} for review\n"
+}
+
+pub fn Report.is_all_good(self) -> Bool { @passed == @bottles and @wrongly_passed == 0 }
+
+fn Report.number(self, text: Str) -> Text { text.pad_start(@number_width) }
+
+fn seconds(micros: Int) -> Text { (F64(micros) / 1e6).to_fixed(1) }
+
+table noun(doubt: Doubt) -> Str {
+  :fragment       => "suspected fragment"
+  :unclear_shadow => "unclear shadow"
+  :caught_at_gate => "gate conflict"
+  :garbled_edges  => "garbled shadow"
+  :queue_overflow => "queue overflow"
+  :no_calibration => "failed calibration"
+}
+
+fn describe_doubts(bottle: Bottle) -> Text {
+  var doubts = List<Text>()
+  if bottle.count > bottle.ordered { doubts.push("{bottle.count - bottle.ordered} over") }
+  if bottle.count < bottle.ordered { doubts.push("{bottle.ordered - bottle.count} short") }
+  for doubt in Doubt.all {
+    if bottle.times(doubt) > 0 { doubts.push(bottle.times(doubt).with_noun(noun(doubt))) }
+  }
+
+  if doubts.is_empty() { "none" } else { doubts.join(", ") }
+}

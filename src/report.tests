@@ -1,0 +1,36 @@
+import ./sim/rig { Truth }
+
+fn counted(count: Size) -> Bottle {
+  var filled = Bottle(2)
+  filled.record(:tablets(count), :bottle)
+  filled
+}
+
+test "a wrong count and each doubt are named" {
+  expect describe_doubts(counted(2)) == "none" and describe_doubts(counted(3)) == "1 over"
+  var filled = counted(1)
+  for doubt in Doubt.all { filled.raise(doubt) }
+  filled.raise(:fragment)
+  expect describe_doubts(filled)
+    == "1 short, 2 suspected fragments, 1 unclear shadow, 1 gate conflict, 1 garbled shadow, "
+      + "1 queue overflow, 1 failed calibration"
+}
+
+test "a line for each bottle, and the totals" {
+  var report = Report([]), text = report.heading()
+  for (count, fragments) in [(2, 0), (2, 1), (3, 0)] {
+    truth = Truth { tablets: count, fragments, held: 4 }
+    text += report.add("é", Outcome { bottle: counted(count), truth, micros: 1_200_000 })
+    expect report.is_all_good() == (report.bottles == 1)
+  }
+
+  expect text + report.summary() == """
+    bottle  product   order   count  verdict  actual  broken    held   seconds  doubts
+         1  é             2       2  pass          2       0       4       1.2  none
+         2  é             2       2  pass          2       1       4       1.2  none (WRONGLY PASSED)
+         3  é             2       3  REVIEW        3       0       4       1.2  1 over
+
+    3 bottles in 3.6 s: 2 passed (1 wrongly), 1 for review
+
+    """
+}
