@@ -1,10 +1,10 @@
 // The settings under test. The comments on the fields are the command's help.
-import ./machine { Drive }
+import cli
 import ./firmware/calibration { SampleCount }
 import ./firmware/classifier { Tolerance }
 import ./firmware/edge_queue { Depth }
 
-pub type FeedLevel = Drive where it >= 1
+pub type FeedLevel = Int where 1 <= it <= 100
 pub type Lag = Duration where 0s <= it <= 10s
 pub type Period = Duration where 1us <= it <= 10s
 
@@ -19,3 +19,9 @@ pub data Settings {
   gate_delay: Lag = 20ms,     // how long the gate takes to move
   coast: Lag = 300ms,         // how long the tray takes to stop from full drive
 } where slow <= fast, "--slow is above --fast"
+
+pub Settings is cli.Cli {
+  fast as "--fast PERCENT"
+  slow as "--slow PERCENT"
+  tolerance as "--tolerance PERCENT"
+}
