@@ -70,6 +70,7 @@ pub fn read_orders(text: Str, catalog: Catalog) -> List<Order> {
 fn read_rows<Row: csv.Csv + Owned>(text: Str, optional: [Str]) -> List<(Int, Row)> {
   var reader = csv.named_reader(text, ','), rows = List<(Int, Row)>()
   reader.rename_columns(name => name.trim())
+  if reader.names.is_empty() { fail Mistake { line: 1, message: "the header is missing" } }
 
   // A misspelled optional column would otherwise get its default, and nobody would know.
   known = csv.column_names<Row>()

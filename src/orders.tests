@@ -28,3 +28,8 @@ test "mistakes are refused with their line" {
   expect refusal(twins, "product,tablets\na,0") == "tablets: must be at least 1, on line 2"
   expect refusal(twins, "product\na") == "tablets: there's no column with this name, on line 2"
 }
+
+test "an empty file isn't taken for a day with no orders" {
+  expect refusal(twins, each("", "\n")) == "the header is missing, on line 1"
+  expect refusal(twins, "product,tablets\n") == "accepted"
+}
