@@ -1,6 +1,7 @@
 # Notes
 
 ## Open questions
+- **What are the real machine's figures?** The spec gives none. Here the tray runs at up to 400 mm/s, and the chance of touching goes with the square of its speed. Pieces pass the beams at 1 m/s, give or take 2%, and the gate is 60 mm below. A fragment is 20% to 80% of a tablet, so smaller chips aren't simulated. The figures are in src/machine.stet and src/sim.
 - **Do the tablets that the counter learns from go in the first bottle?** Here they don't. They fall with the gate shut, so a fragment among them isn't held against the bottle.
 - **Does a doubtful shadow matter if the gate held it back?** Here it does. The spec says "no shadow was doubtful", so every shadow after the learning ones can send the bottle for review.
 - **Where do held tablets go?** Here they go back to stock, and never into the next bottle.
@@ -13,3 +14,12 @@
 5. A tablet is counted only if it's sure to get past the gate, and one that might go either way is a doubt.
 6. The feed never speeds up as the target nears, and is off once the order is reached.
 7. Handling edges takes the same memory however many there are.
+
+## Other rules
+- The counter keeps one calibration, so it learns again at every change of product, even back to an earlier one. Names that differ in any way but surrounding spaces are different products.
+- Learning takes the median shadow. It fails unless two thirds of the samples match that, and its duration is within 15% of what the product's length predicts. The bottle then goes for review empty, and the next one tries again.
+- An overflow stops the feed, so that bottle is usually short. After a doubtful shadow, filling goes on.
+- The tolerance is a share of one tablet, however many are touching. Four touching tablets are always an unclear shadow.
+- A bottle's seconds include learning, and waiting for the tray and the gate to come to rest.
+- The hopper never runs out.
+- Both files are checked before any bottle is filled. An unknown column, or a product that's listed twice among the sizes, is refused.

@@ -43,7 +43,8 @@ test "skipping idle passes changes nothing" {
   expect bench.fill(ProductId(0), stock, 20) == fill_plainly(settings, seed, stock, 20)
 }
 
-test "without fragments, no settings pass a wrong bottle" (
+// Very uneven tablets can fool a loose tolerance just as fragments can, so these are even.
+test "with whole and even tablets, no settings pass a wrong bottle" (
   settings: Settings,
   drawn: Stock,
   ordered: SmallOrder,
