@@ -22,6 +22,8 @@ pub fn Calibration.classify(self, product: Product, shape: Shape, tolerance: Tol
   // Calibration from one product is never used for another.
   proved require product == @product
 
+  claim result == classifier.classify(shape, @normal, tolerance)
+
   classifier.classify(shape, @normal, tolerance)
 }
 

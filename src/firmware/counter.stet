@@ -105,6 +105,11 @@ pub fn Counter.poll(edit self, now: Time) {
 pub fn Counter.outputs(self) -> Outputs {
   claim never allocates
   claim if @bottle.count >= @bottle.ordered { result.drive == 0 }
+  claim if @phase is :filling {
+    result.drive == feed.drive_for(@bottle.ordered - @bottle.count, @settings)
+  }
+
+  claim result.gate == @gate.timer
 
   drive = match @phase {
     :learning => @settings.slow
@@ -126,7 +131,7 @@ pub fn Counter.wake_at(self) -> Deadline? {
 pub fn Counter.finished_bottle(self) -> Bottle? {
   // An overflowed queue sends the bottle for review, and no verdict comes with edges still unread.
   claim if result is some(finished) and @queue.has_overflowed { not finished.passes() }
-  claim if result is not none { @queue.size == 0 }
+  claim if result is some(finished) { finished == @bottle and @queue.size == 0 }
 
   if @phase is :done { @bottle } else { none }
 }

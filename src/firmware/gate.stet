@@ -21,6 +21,11 @@ spec fn Gate.is_open_at(self, time: Int) -> Bool {
   has_opened and not has_shut
 }
 
+spec fn Gate.moves_between(self, first: Int, last: Int) -> Bool {
+  (@timer.open_at is some(opening) and first < opening + @delay <= last)
+    or (@timer.shut_at is some(shutting) and first < shutting + @delay <= last)
+}
+
 pub fn Gate.open(edit self, at: Deadline) { @timer.open_at = at }
 
 // Shuts the gate as soon as it can.
@@ -41,7 +46,7 @@ pub fn Gate.route(edit self, shadow: Shadow) -> Destination {
     match result {
       :bottle => @is_open_at(arrival) and arrival < @busy_until
       :held => not @is_open_at(arrival)
-      :unsure => true
+      :unsure => @moves_between(shadow.start + shortest_drop, shadow.end + longest_drop)
     }
   }
 
