@@ -13,6 +13,11 @@ pub data Outcome { bottle: Bottle, truth: Truth, micros: Time }
 
 // Whether the firmware was fooled into passing a bottle that doesn't hold just what was ordered.
 pub fn Outcome.is_wrong_pass(self) -> Bool {
+  // A pass that isn't flagged can be trusted, and no other bottle is flagged.
+  spec is_right = @truth.tablets == @bottle.ordered and @truth.fragments == 0
+  claim if @bottle.passes() and not result { is_right }
+  claim if result { @bottle.passes() and not is_right }
+
   @bottle.passes() and (@truth.tablets != @bottle.ordered or @truth.fragments > 0)
 }
 

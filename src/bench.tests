@@ -29,6 +29,17 @@ fn fill_plainly(settings: Settings, seed: Int, stock: Stock, ordered: OrderSize)
   }
 }
 
+test "a pass is wrong with a tablet too few, a tablet too many or a fragment" {
+  (tablets, fragments, is_wrong) = each((3, 0, false), (2, 0, true), (4, 0, true), (3, 1, true))
+  truth = Truth { tablets, fragments, held: each(0, 5) }
+  var filled = Bottle(3)
+  filled.record(:tablets(3), :bottle)
+  expect Outcome { bottle: filled, truth, micros: 0 }.is_wrong_pass() == is_wrong
+
+  filled.raise(:garbled_edges)
+  expect not Outcome { bottle: filled, truth, micros: 0 }.is_wrong_pass()
+}
+
 test "skipping idle passes changes nothing" {
   settings = Settings {
     poll: each(700us, 9ms, 150ms, 2s),
@@ -53,7 +64,13 @@ test "with whole and even tablets, no settings pass a wrong bottle" (
   var bench = Bench(settings, seed)
   stock = Stock { ..drawn, spread: 2, broken: 0 }
   for _ in 0..3 {
-    expect not bench.fill(ProductId(0), stock, ordered).is_wrong_pass()
+    outcome = bench.fill(ProductId(0), stock, ordered)
+    expect not outcome.is_wrong_pass()
+
+    // Even in an overfilled bottle, a count with no doubt on it is the true one.
+    if Doubt.all.all(doubt => outcome.bottle.times(doubt) == 0) {
+      expect outcome.bottle.count == outcome.truth.tablets
+    }
   }
 }
 

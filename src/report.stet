@@ -12,8 +12,11 @@ pub type Report {
   wrongly_passed: Int = 0,
   micros: Int = 0,
 }
+  claim 0 <= @wrongly_passed <= @passed <= @bottles
 
 pub fn Report.new(orders: [Order]) -> Report {
+  claim result.is_all_good()
+
   var name_width = "product".size, number_width = "bottle".size
   for order in orders {
     name_width = max(name_width, unicode.display_width(order.name))
@@ -40,6 +43,10 @@ pub fn Report.heading(self) -> Text {
 
 // Adds a bottle to the totals, and returns its line.
 pub fn Report.add(edit self, name: Str, outcome: Outcome) -> Text {
+  // One bad bottle spoils the run, and no later one makes up for it.
+  claim @is_all_good()
+    == ((old self).is_all_good() and outcome.bottle.passes() and not outcome.is_wrong_pass())
+
   @bottles += 1
   @passed += Int(outcome.bottle.passes())
   @wrongly_passed += Int(outcome.is_wrong_pass())
