@@ -37,6 +37,13 @@ fn load(tablets_file: cli.File, orders_file: cli.File) -> List<Order> {
 
 // Returns whether every bottle passed, and deserved to.
 fn fill_all(all_orders: [Order], settings: Settings, seed: Int) -> Bool {
+  claim if succeeds {
+    result
+      == every Bench.fill returned outcome {
+        outcome.bottle.passes() and not outcome.is_wrong_pass()
+      }
+  }
+
   var bench = Bench(settings, seed), report = Report(all_orders)
   io.with_stdout(print => {
     print(report.heading())
@@ -57,6 +64,11 @@ fn report_error(exit_code: u8, message: Str) -> u8 {
 }
 
 fn main() -> u8 {
+  claim if load failed _ { result == 2 and fill_all never called }
+  claim if fill_all returned true { result == 0 }
+  claim if fill_all returned false { result == 1 }
+  claim if fill_all failed _ { result == 3 }
+
   options = cli.read<Options>("tablet-counter") catch e { return cli.report(e) }
   :fill(tablets_file, orders_file, settings) = options.command
   all_orders = load(tablets_file, orders_file) catch e { return report_error(2, "{e}") }

@@ -5,6 +5,7 @@ const tablets_csv = """
   product,length_mm,width_mm,thickness_mm,touching_percent,broken_percent
   sound,7,7,3,0,0
   crushed,7,7,3,0,100
+  brittle,7,7,3,0,10
   """
 
 fn with_orders(rows: Str, scene: fn()) {
@@ -48,6 +49,14 @@ test "a product that can't be learned doesn't borrow the last one's calibration"
       "2 crushed 5 0 REVIEW 0 0: 5 short, 1 failed calibration",
       "3 sound 5 5 pass 5 0: none",
     ]
+  })
+}
+
+test "a wrong pass fails the run, though no bottle is for review" with scenarios {
+  with_orders("brittle,5,1", () => {
+    run = run_command("fill t o --tolerance 49 --seed 3")
+    expect run.exit_code == 1
+    expect bottle_lines(run.stdout) == ["1 brittle 5 5 pass 3 2: none (WRONGLY PASSED)"]
   })
 }
 

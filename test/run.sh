@@ -35,5 +35,20 @@ expect_text out '5000000  5000000  pass     5000000'
 expect_exit 2 "$PROGRAM" fill tablets.csv missing.csv
 expect_text err 'no such file or folder'
 
+# A short report is lost only as it's flushed at the end, and a long one partway through.
+printf 'product,tablets\naspirin,28\n' > one.csv
+to_full_disk() { "$@" > /dev/full; }
+for orders in one.csv many.csv; do
+  expect_exit 3 to_full_disk "$PROGRAM" fill tablets.csv "$orders"
+  expect_text err 'tablet-counter: the output is incomplete'
+done
+
+# A reader that stops early ends the run, as it would any other command.
+to_head() {
+  { "$@" && echo 0 > piped_code || echo $? > piped_code; } | head -n 1
+  return "$(cat piped_code)"
+}
+expect_exit 141 to_head "$PROGRAM" fill tablets.csv many.csv
+
 expect_exit 0 "$PROGRAM" fill --help
 expect_text out --slow-at
