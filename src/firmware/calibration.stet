@@ -4,7 +4,7 @@ must not panic
 
 import sorted
 import ../machine { Millimeters, micros_per_mm }
-import ./classifier { Finding, Tolerance, is_within_percent }
+import ./classifier { Finding, Tolerance, fits, is_within_percent }
 import ./shadows { Measure, Shape }
 
 const max_samples = 64
@@ -17,6 +17,19 @@ pub type ProductId = distinct Int
 pub data Product { id: ProductId, length: Millimeters }
 
 pub type Calibration { pub readonly product: Product, normal: Shape }
+  claim suits_length(@normal, @product)
+
+// Whether a shadow's duration is within 15% of what the product's length predicts. A unit of length
+// is a hundredth of a millimeter, which takes 10 microseconds to pass.
+spec fn suits_length(shape: Shape, product: Product) -> Bool {
+  predicted = 10 * product.length.units
+  85 * predicted <= 100 * shape.duration <= 115 * predicted
+}
+
+// Whether at least two thirds of the samples look like one tablet.
+spec fn most_agree(samples: [Shape], normal: Shape, tolerance: Int) -> Bool {
+  3 * samples.count(sample => fits(sample, 1, normal, tolerance)) >= 2 * samples.size
+}
 
 pub fn Calibration.classify(self, product: Product, shape: Shape, tolerance: Tolerance) -> Finding {
   // Calibration from one product is never used for another.
@@ -31,17 +44,28 @@ pub type Lesson = needs_more | learned(Calibration) | inconsistent
 
 pub type Learner {
   pub readonly product: Product,
-  wanted: SampleCount,
+  pub readonly wanted: SampleCount,
   samples: [Shape; max_samples] = [Shape { duration: 1, area: 1 }; max_samples],
   taken: Size = 0,
 } where taken < wanted
 
 pub fn Learner.new(product: Product, wanted: SampleCount) -> Learner { Learner { product, wanted } }
 
+pub spec fn Learner.collected(self) -> [Shape] { @samples[..@taken] }
+
 // After its last sample, the learner starts again from nothing.
 pub fn Learner.add(edit self, sample: Shape, tolerance: Tolerance) -> Lesson {
-  claim @product == old @product
+  spec so_far = (old self).collected() + [sample]
+  claim @product == old @product and @wanted == old @wanted
+  claim (result is :needs_more) == (so_far.size < @wanted)
+  claim if result is :needs_more { @collected() == so_far }
   claim if result is :learned(learned) { learned.product == @product }
+  claim if result is :learned(learned) { most_agree(so_far, learned.normal, tolerance) }
+
+  // Perfect tablets of a believable length are always learned.
+  claim if result is :inconsistent and suits_length(sample, @product) {
+    any other in so_far { other != sample }
+  }
 
   @samples[@taken] = sample
   if @taken + 1 < @wanted {
@@ -50,25 +74,41 @@ pub fn Learner.add(edit self, sample: Shape, tolerance: Tolerance) -> Lesson {
   }
 
   @taken = 0
-  normal = median(edit @samples[..@wanted])
-  if not is_believable(normal, @samples[..@wanted], @product, tolerance) { return :inconsistent }
+  samples = @samples[..@wanted]
+  prove samples == so_far
+  normal = Shape {
+    duration: median(samples, shape => shape.duration),
+    area: median(samples, shape => shape.area),
+  }
+
+  if not is_believable(normal, samples, @product, tolerance) { return :inconsistent }
   :learned(Calibration { product: @product, normal })
 }
 
 // A median, unlike a mean, isn't dragged along by a few fragments or touching pairs.
-fn median(edit samples: [Shape]) -> Shape {
-  require samples.size > 0
+fn median(samples: [Shape], measure: fn(Shape) -> Measure) -> Measure {
+  require 0 < samples.size <= max_samples
 
-  middle = samples.size / 2
-  sorted.sort_unstable(edit samples, (a, b) => a.duration < b.duration)
-  duration = samples[middle].duration
-  sorted.sort_unstable(edit samples, (a, b) => a.area < b.area)
-  Shape { duration, area: samples[middle].area }
+  claim any sample in samples { measure(sample) == result }
+
+  var values = [0; max_samples]
+  for index, sample in samples {
+    invariant values[..index] == samples[..index].map(measure)
+
+    values[index] = measure(sample)
+  }
+
+  prove values[..samples.size] == samples.map(measure)
+  sorted.sort_unstable(edit values[..samples.size], (a, b) => a < b)
+  prove samples.map(measure).has(values[..samples.size][samples.size / 2])
+  values[samples.size / 2]
 }
 
 // Two samples in three have to agree. Even then they could all be pairs, or all halves, and every
 // bottle would pass with the wrong contents. The product's stated length rules that out.
 fn is_believable(normal: Shape, samples: [Shape], product: Product, tolerance: Tolerance) -> Bool {
+  claim result == (most_agree(samples, normal, tolerance) and suits_length(normal, product))
+
   agreeing = samples.count(sample => classifier.classify(sample, normal, tolerance) == :tablets(1))
   expected: Measure = product.length.units * micros_per_mm / 100
   (low, high) = (100 - length_margin_percent, 100 + length_margin_percent)

@@ -28,3 +28,26 @@ test "a third of the samples may be odd, but no more" {
 test "neither pairs nor halves are learned as normal" {
   expect learn(List.filled(each(3, 64), each(pair, half))) is :inconsistent
 }
+
+test "the duration may be 15% from what the length predicts, but no more" {
+  (duration, is_learned) = each((6799, false), (6800, true), (9200, true), (9201, false))
+  expect (learn(List.filled(3, Shape { ..whole, duration })) is :learned(_)) == is_learned
+}
+
+// Each sample is up to 5% above normal, in thousandths, so they all agree.
+type Excess = Int where 0 <= it <= 50
+type Excesses = List<(Excess, Excess)> where 3 <= it.size <= 64
+
+test "any samples that agree give their median, or the upper of two" (excesses: Excesses) {
+  samples = excesses.map(((longer, larger)) => Shape {
+    duration: 8 * (1000 + longer),
+    area: 50 * (1000 + larger),
+  })
+
+  normal = Shape {
+    duration: samples.map(sample => sample.duration).sorted()[samples.size / 2],
+    area: samples.map(sample => sample.area).sorted()[samples.size / 2],
+  }
+
+  expect learn(samples) == :learned(Calibration { product: aspirin, normal })
+}

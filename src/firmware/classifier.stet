@@ -18,7 +18,7 @@ pub type Finding =
   | unclear(Size)  // This holds the number of whole tablets that the area has room for.
 
 // Whether a shape is that of `n` tablets. Their areas add up, but their lengths may overlap.
-spec fn fits(shape: Shape, n: Int, normal: Shape, tolerance: Int) -> Bool {
+pub spec fn fits(shape: Shape, n: Int, normal: Shape, tolerance: Int) -> Bool {
   shortest = 100 * n - max_overlap_percent * (n - 1) - tolerance
   (100 * n - tolerance) * normal.area <= 100 * shape.area
     and 100 * shape.area <= (100 * n + tolerance) * normal.area
