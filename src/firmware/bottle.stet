@@ -26,7 +26,16 @@ pub type Bottle {
     @ordered == old @ordered and every doubt: Doubt { @times(doubt) >= (old self).times(doubt) }
   }
 
-pub fn Bottle.new(ordered: OrderSize) -> Bottle { Bottle { ordered } }
+  // The count never goes down, and only a recorded shadow changes it.
+  claim every method { @count >= old @count }
+  claim every method except [record] { @count == old @count }
+
+pub fn Bottle.new(ordered: OrderSize) -> Bottle {
+  claim result.ordered == ordered and result.count == 0
+  claim every doubt: Doubt { result.times(doubt) == 0 }
+
+  Bottle { ordered }
+}
 
 pub fn Bottle.times(self, doubt: Doubt) -> Size { @doubts[Int(doubt)] }
 

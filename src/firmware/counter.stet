@@ -20,6 +20,8 @@ type Phase =
   | settling(until: Deadline)  // The tray coasts to a stop, and what still falls is judged.
   | done
 
+spec fn Phase.is_stopped(self) -> Bool { self is :settling(_) | :done }
+
 pub type Counter {
   settings: Settings,
   product: Product,
@@ -36,8 +38,35 @@ pub type Counter {
   claim if @phase is :done and @queue.has_overflowed { @bottle.times(:queue_overflow) > 0 }
   claim if @phase is :learning { @calibration is none and @bottle.count == 0 }
   claim if @phase is :done { @queue.size == 0 }
+
+  // The order and the settings never change, and neither a count nor a doubt is taken back.
+  claim every method {
+    @settings == old @settings
+      and @product == old @product
+      and @bottle.ordered == old @bottle.ordered
+  }
+  claim every method { @bottle.count >= old @bottle.count }
   claim every method {
     every doubt: Doubt { @bottle.times(doubt) >= (old @bottle).times(doubt) }
+  }
+
+  // The feed stops for just these reasons, and then stays off. Until then it only slows down.
+  claim @phase.is_stopped()
+    == (@bottle.count >= @bottle.ordered
+      or @bottle.times(:queue_overflow) > 0
+      or @bottle.times(:no_calibration) > 0)
+  claim every method {
+    if (old @phase).is_stopped() { @phase.is_stopped() and @outputs().drive == 0 }
+  }
+  claim every method {
+    if old @phase is :filling {
+      (@phase is :filling or @phase.is_stopped()) and @outputs().drive <= (old self).outputs().drive
+    }
+  }
+
+  // A verdict is final.
+  claim every pub method {
+    if old @phase is :done { @phase is :done and @bottle == old @bottle }
   }
 
 // `previous` is the last bottle's calibration, which is dropped unless it's for the same product.
@@ -48,6 +77,9 @@ pub fn Counter.new(
   previous: Calibration?,
 ) -> Counter {
   claim never allocates
+  claim result.settings == settings
+    and result.product == product
+    and result.bottle == Bottle(ordered)
 
   var counter = Counter {
     settings,
@@ -76,23 +108,26 @@ pub fn Counter.poll(edit self, now: Time) {
   claim never allocates
   claim terminates
   claim @queue.size == 0 and @queue.has_overflowed == old @queue.has_overflowed
+  claim if @queue.has_overflowed { @phase.is_stopped() }
 
   while @queue.pop() is some(edge) {
     decreases @queue.size
 
     match @tracker.add(edge) {
       :unfinished => {}
-      :finished(shadow) => if @phase is :learning { @learn(shadow, now) } else { @judge(shadow) }
+      :finished(shadow) => if @phase is :learning {
+        @learn(shadow, now)
+      } else {
+        @judge(shadow, now)
+      }
       :garbled => @bottle.raise(:garbled_edges)
     }
-
-    if @bottle.count >= @bottle.ordered { @stop(now) }
   }
 
   // With edges missing the count means nothing, so there's no point in feeding more.
   if @queue.has_overflowed and @bottle.times(:queue_overflow) == 0 {
     @bottle.raise(:queue_overflow)
-    @stop(now)
+    @phase.stop(edit @gate, now, @settings)
   }
 
   if @phase is :opening(until) and now >= until { @phase = :filling }
@@ -104,7 +139,7 @@ pub fn Counter.poll(edit self, now: Time) {
 
 pub fn Counter.outputs(self) -> Outputs {
   claim never allocates
-  claim if @bottle.count >= @bottle.ordered { result.drive == 0 }
+  claim if @bottle.count >= @bottle.ordered or @phase.is_stopped() { result.drive == 0 }
   claim if @phase is :filling {
     result.drive == feed.drive_for(@bottle.ordered - @bottle.count, @settings)
   }
@@ -137,17 +172,19 @@ pub fn Counter.finished_bottle(self) -> Bottle? {
 }
 
 fn Counter.learn(edit self, shadow: Shadow, now: Time) {
+  proved require @phase is :learning
+
   match @learner.add(shadow.shape, @settings.tolerance) {
     :needs_more => {}
-    :learned(learned) => @start_filling(learned, now, @settling_time())
+    :learned(learned) => @start_filling(learned, now, settling_time(@settings))
     :inconsistent => {
       @bottle.raise(:no_calibration)
-      @stop(now)
+      @phase.stop(edit @gate, now, @settings)
     }
   }
 }
 
-fn Counter.judge(edit self, shadow: Shadow) {
+fn Counter.judge(edit self, shadow: Shadow, now: Time) {
   claim if @calibration is some(known) {
     known.classify(@product, shadow.shape, @settings.tolerance) is :tablets(_)
       or any doubt in Doubt.all { @bottle.times(doubt) > 0 }
@@ -157,23 +194,24 @@ fn Counter.judge(edit self, shadow: Shadow) {
   known = @calibration else return
   finding = known.classify(@product, shadow.shape, @settings.tolerance)
   @bottle.record(finding, @gate.route(shadow))
+  if @bottle.count >= @bottle.ordered { @phase.stop(edit @gate, now, @settings) }
 }
 
 fn Counter.start_filling(edit self, known: Calibration, now: Time, pause: Size) {
-  proved require known.product == @product
+  proved require known.product == @product and @phase is :learning
 
   @calibration = known
   @gate.open(now + pause)
   @phase = :opening(now + pause + @settings.gate_delay.micros())
 }
 
-fn Counter.stop(edit self, now: Time) {
-  if @phase is :settling(_) | :done { return }
-  @gate.shut(now)
-  @phase = :settling(now + @settling_time())
+fn Phase.stop(edit self, edit gate: Gate, now: Time, settings: Settings) {
+  if self is :settling(_) | :done { return }
+  gate.shut(now)
+  self = :settling(now + settling_time(settings))
 }
 
 // How long the tray, the pieces and the gate keep moving after they're told to stop.
-fn Counter.settling_time(self) -> Size {
-  max(@settings.coast.micros() + chute_clearing_time, @settings.gate_delay.micros())
+fn settling_time(settings: Settings) -> Size {
+  max(settings.coast.micros() + chute_clearing_time, settings.gate_delay.micros())
 }

@@ -102,6 +102,19 @@ test "an overflow stops the feed and sends the bottle for review, even with the 
   expect finished.count == 1 and finished.times(:queue_overflow) == 1 and not finished.passes()
 }
 
+test "an overflow while learning stops the feed for good, though good samples follow" {
+  var hand = Hand { counter: Counter(quick, aspirin, 5, none) }
+  for _ in 0..each(0..3) { hand.drop(:single) }
+  hand.interrupt(:single)
+  for _ in 0..4 {
+    hand.drop(:single)
+    expect hand.drive() == 0
+  }
+
+  finished = hand.finish()
+  expect hand.drive() == 0 and finished.count == 0 and finished.times(:queue_overflow) == 1
+}
+
 test "a beam that's still dark at the end is a doubt" {
   var hand = ready_for(1)
   hand.drop(:single)
