@@ -86,6 +86,20 @@ test "any stock on any settings ends with the order reached, or a reason why not
     or filled.times(:queue_overflow) + filled.times(:no_calibration) > 0
 }
 
+test "the pieces that were learned from never reach the bottle" (
+  settings: Settings,
+  stock: Stock,
+  seed: Int,
+) {
+  var bench = Bench(settings, seed)
+  truth = bench.fill(ProductId(0), stock, 1).truth
+  if bench.calibration is none {
+    expect truth.tablets + truth.fragments == 0
+  } else {
+    expect truth.held >= settings.samples
+  }
+}
+
 test "slowing down is what lands on the exact count" {
   expect fill_many(Settings {}, aspirin).count(outcome => outcome.truth.tablets == 28) >= 190
   hurried = fill_many(Settings { slow_at: 0 }, aspirin)

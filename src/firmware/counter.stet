@@ -64,10 +64,26 @@ pub type Counter {
     }
   }
 
+  // The gate opens only with a calibration, and shuts when the feed stops. Once there is a
+  // calibration, neither it nor any piece's destination changes.
+  claim @gate.delay == @settings.gate_delay.micros()
+  claim (@gate.timer.open_at is none) == (@calibration is none)
+  claim (@gate.timer.shut_at is not none) == @phase.is_stopped()
+  claim every method {
+    old @calibration is none
+      or (@calibration == old @calibration and @gate.keeps_routes_of(old @gate))
+  }
+
   // A verdict is final.
   claim every pub method {
     if old @phase is :done { @phase is :done and @bottle == old @bottle }
   }
+
+spec fn Counter.holds_all_until(self, time: Int) -> Bool {
+  every shadow: Shadow {
+    if shadow.end <= time { @gate.sends(shadow, :held) }
+  }
+}
 
 // `previous` is the last bottle's calibration, which is dropped unless it's for the same product.
 pub fn Counter.new(
@@ -110,7 +126,11 @@ pub fn Counter.poll(edit self, now: Time) {
   claim @queue.size == 0 and @queue.has_overflowed == old @queue.has_overflowed
   claim if @queue.has_overflowed { @phase.is_stopped() }
 
+  // The gate holds back all that has passed the beams by the time that learning ends.
+  claim if old @calibration is none { @holds_all_until(now) }
+
   while @queue.pop() is some(edge) {
+    invariant if old @calibration is none { @holds_all_until(now) }
     decreases @queue.size
 
     match @tracker.add(edge) {
@@ -174,6 +194,8 @@ pub fn Counter.finished_bottle(self) -> Bottle? {
 fn Counter.learn(edit self, shadow: Shadow, now: Time) {
   proved require @phase is :learning
 
+  claim @holds_all_until(now)
+
   match @learner.add(shadow.shape, @settings.tolerance) {
     :needs_more => {}
     :learned(learned) => @start_filling(learned, now, settling_time(@settings))
@@ -206,6 +228,8 @@ fn Counter.start_filling(edit self, known: Calibration, now: Time, pause: Size) 
 }
 
 fn Phase.stop(edit self, edit gate: Gate, now: Time, settings: Settings) {
+  proved require @is_stopped() or gate.timer.shut_at is none
+
   if self is :settling(_) | :done { return }
   gate.shut(now)
   self = :settling(now + settling_time(settings))

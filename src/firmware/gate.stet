@@ -8,10 +8,18 @@ import ./shadows { Shadow }
 pub type Destination = bottle | held | unsure
 
 pub type Gate {
-  delay: Delay,
+  pub readonly delay: Delay,
   pub readonly timer: GateTimer = GateTimer {},
   busy_until: Deadline = 0,  // By this time, all that was routed to the bottle has gone through.
 }
+  // A move that has been set is never changed.
+  claim every method {
+    (old @timer.open_at is none or @timer.open_at == old @timer.open_at)
+      and (old @timer.shut_at is none or @timer.shut_at == old @timer.shut_at)
+  }
+
+  // Once the opening is set, nothing changes where a piece that has been routed lands.
+  claim every method { old @timer.open_at is none or @keeps_routes_of(old self) }
 
 pub fn Gate.new(delay: Delay) -> Gate { Gate { delay } }
 
@@ -26,10 +34,34 @@ spec fn Gate.moves_between(self, first: Int, last: Int) -> Bool {
     or (@timer.shut_at is some(shutting) and first < shutting + @delay <= last)
 }
 
-pub fn Gate.open(edit self, at: Deadline) { @timer.open_at = at }
+// Whether `destination` is right for the piece that cast a shadow, however fast it falls.
+pub spec fn Gate.sends(self, shadow: Shadow, destination: Destination) -> Bool {
+  (earliest, latest) = (shadow.start + shortest_drop, shadow.end + longest_drop)
+  match destination {
+    :bottle => latest < @busy_until and every arrival in earliest..=latest { @is_open_at(arrival) }
+    :held => every arrival in earliest..=latest { not @is_open_at(arrival) }
+    :unsure => @moves_between(earliest, latest)
+  }
+}
+
+pub spec fn Gate.keeps_routes_of(self, earlier: Gate) -> Bool {
+  every shadow: Shadow {
+    every destination: Destination {
+      if earlier.sends(shadow, destination) { @sends(shadow, destination) }
+    }
+  }
+}
+
+pub fn Gate.open(edit self, at: Deadline) {
+  proved require @timer == GateTimer {}
+
+  @timer.open_at = at
+}
 
 // Shuts the gate as soon as it can.
 pub fn Gate.shut(edit self, now: Time) {
+  proved require @timer.shut_at is none
+
   // It never shuts on a tablet that has been counted.
   claim every time in 0..@busy_until {
     if (old self).is_open_at(time) { @is_open_at(time) }
@@ -41,15 +73,7 @@ pub fn Gate.shut(edit self, now: Time) {
 }
 
 pub fn Gate.route(edit self, shadow: Shadow) -> Destination {
-  // The answer is right however fast the piece falls.
-  claim every arrival in shadow.start + shortest_drop..=shadow.end + longest_drop {
-    match result {
-      :bottle => @is_open_at(arrival) and arrival < @busy_until
-      :held => not @is_open_at(arrival)
-      :unsure => @moves_between(shadow.start + shortest_drop, shadow.end + longest_drop)
-    }
-  }
-
+  claim @sends(shadow, result)
   claim @timer == old @timer and @busy_until >= old @busy_until
 
   earliest = shadow.start + shortest_drop

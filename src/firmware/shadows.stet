@@ -9,7 +9,7 @@ import ../machine { Edge, Time }
 pub type Measure = Int where 1 <= it <= 1 << 30
 
 pub data Shape { duration: Measure, area: Measure }
-pub data Shadow { start: Time, end: Time, shape: Shape }
+pub data Shadow { start: Time, end: Time, shape: Shape } where shape.duration == end - start
 
 pub type Progress =
   | unfinished
