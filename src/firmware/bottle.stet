@@ -47,6 +47,7 @@ pub fn Bottle.passes(self) -> Bool {
 
 pub fn Bottle.raise(edit self, doubt: Doubt) {
   claim @times(doubt) > 0 and not @passes()
+  claim every kind: Doubt { @times(kind) == (old self).times(kind) + Int(kind == doubt) }
 
   @doubts[Int(doubt)] += 1
 }

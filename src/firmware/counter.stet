@@ -85,6 +85,16 @@ spec fn Counter.holds_all_until(self, time: Int) -> Bool {
   }
 }
 
+// Whether this is what reading `edges` makes of `earlier`. Each garbled one is a doubt, and so is a
+// shadow that hasn't ended when the bottle is finished.
+spec fn Counter.has_read(self, earlier: Counter, edges: [Edge]) -> Bool {
+  reading = earlier.tracker.reading(edges)
+  ends_dark = earlier.phase is not :done and @phase is :done and @tracker.is_dark()
+  @tracker == reading.tracker
+    and @bottle.times(:garbled_edges)
+      == earlier.bottle.times(:garbled_edges) + reading.garbled + Int(ends_dark)
+}
+
 // `previous` is the last bottle's calibration, which is dropped unless it's for the same product.
 pub fn Counter.new(
   settings: Settings,
@@ -114,7 +124,8 @@ pub fn Counter.new(
 pub fn Counter.on_edge(edit self, edge: Edge) {
   claim never allocates
   claim terminates
-  claim @phase is :done or @queue.has_overflowed or @queue.size == old @queue.size + 1
+  claim @phase is :done or @queue.has_overflowed or @queue.edges() == (old @queue).edges() + [edge]
+  claim identical(self, Counter { ..old self, queue: @queue })
 
   if @phase is not :done { @queue.push(edge) }
 }
@@ -126,10 +137,20 @@ pub fn Counter.poll(edit self, now: Time) {
   claim @queue.size == 0 and @queue.has_overflowed == old @queue.has_overflowed
   claim if @queue.has_overflowed { @phase.is_stopped() }
 
+  // Each waiting edge is read once, in order.
+  spec edges = (old @queue).edges()
+  claim @has_read(old self, edges)
+
   // The gate holds back all that has passed the beams by the time that learning ends.
   claim if old @calibration is none { @holds_all_until(now) }
 
   while @queue.pop() is some(edge) {
+    spec read = edges.size - @queue.size
+
+    invariant read >= 0
+      and every place in 0..@queue.size { @queue.waiting(place) == edges[read + place] }
+    invariant @has_read(old self, edges[..read])
+    invariant (@phase is :done) == (old @phase is :done)
     invariant if old @calibration is none { @holds_all_until(now) }
     decreases @queue.size
 

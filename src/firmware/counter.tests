@@ -115,6 +115,24 @@ test "an overflow while learning stops the feed for good, though good samples fo
   expect hand.drive() == 0 and finished.count == 0 and finished.times(:queue_overflow) == 1
 }
 
+test "a garbled edge sends an exact bottle for review, whenever it comes" {
+  var hand = Hand { counter: Counter(quick, aspirin, 2, none) }
+  garbled_after = each(0..5)
+
+  // The first three are learned from.
+  for tablet in 0..5 {
+    if tablet == 3 { hand.wait(1_000_000) }
+    hand.drop(:single)
+    if tablet == garbled_after {
+      hand.counter.on_edge(Edge { at: hand.now, beam: :side, change: :cleared(1) })
+      hand.wait(1)
+    }
+  }
+
+  finished = hand.finish()
+  expect finished.count == 2 and finished.times(:garbled_edges) == 1 and not finished.passes()
+}
+
 test "a beam that's still dark at the end is a doubt" {
   var hand = ready_for(1)
   hand.drop(:single)

@@ -27,6 +27,8 @@ pub spec fn EdgeQueue.waiting(self, place: Int) -> Edge {
   @slots[(@head + place).floor_mod(slot_count)]
 }
 
+pub spec fn EdgeQueue.edges(self) -> [Edge] { range_list(0, @size).map(place => @waiting(place)) }
+
 pub fn EdgeQueue.push(edit self, edge: Edge) {
   // An edge joins the back of the queue, or else its loss is remembered.
   claim @has_overflowed == (old @has_overflowed or old @size == @depth)
