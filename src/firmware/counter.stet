@@ -4,13 +4,14 @@
 // Each bottle gets a new Counter, and nothing but the calibration is handed on.
 must only panic explicitly
 
-import ../machine { Deadline, Edge, Outputs, Time, chute_clearing_time }
+import ../machine { Deadline, Edge, GateTimer, Outputs, Time, chute_clearing_time }
 import ../settings { Settings }
 import ./bottle { Bottle, Doubt, OrderSize }
 import ./calibration { Calibration, Learner, Product }
 import ./edge_queue { EdgeQueue }
 import ./feed
 import ./gate { Gate }
+import ./history { History, Judgment }
 import ./shadows { Shadow, Tracker }
 
 type Phase =
@@ -32,6 +33,7 @@ pub type Counter {
   gate: Gate,
   bottle: Bottle,
   phase: Phase = :learning,
+  history: ProofOnly<History> = proof_only(History {}),
 }
   claim @learner.product == @product
   claim if @calibration is some(known) { known.product == @product }
@@ -74,6 +76,26 @@ pub type Counter {
       or (@calibration == old @calibration and @gate.keeps_routes_of(old @gate))
   }
 
+  // Only the first few shadows are learned from, and only if there's no calibration.
+  claim @learner.wanted == @settings.samples and @history.samples.size <= @settings.samples
+  claim if @phase is :learning {
+    @learner.collected() == @history.samples.map(sample => sample.shape)
+  }
+  claim every method {
+    old @phase is :learning or @history.samples == old @history.samples
+  }
+  claim @calibration is not none or @phase is :learning or @phase.is_stopped()
+
+  // The count and the doubts come from what each later shadow was, and where the gate sends it.
+  claim @history.explains(@bottle)
+  claim every judged in @history.judged {
+    @calibration is some(known)
+      and judged.finding == known.classify(@product, judged.shadow.shape, @settings.tolerance)
+  }
+  claim every judged in @history.judged { @gate.sends(judged.shadow, judged.destination) }
+  claim if @bottle.times(:queue_overflow) > 0 { @queue.has_overflowed }
+  claim if @bottle.times(:no_calibration) > 0 { @calibration is none }
+
   // A verdict is final.
   claim every pub method {
     if old @phase is :done { @phase is :done and @bottle == old @bottle }
@@ -86,13 +108,23 @@ spec fn Counter.holds_all_until(self, time: Int) -> Bool {
 }
 
 // Whether this is what reading `edges` makes of `earlier`. Each garbled one is a doubt, and so is a
-// shadow that hasn't ended when the bottle is finished.
+// shadow that hasn't ended when the bottle is finished. Each other shadow is learned from or
+// judged, just once, unless the counter has given up without a calibration.
 spec fn Counter.has_read(self, earlier: Counter, edges: [Edge]) -> Bool {
   reading = earlier.tracker.reading(edges)
   ends_dark = earlier.phase is not :done and @phase is :done and @tracker.is_dark()
+  has_given_up = @calibration is none and @phase.is_stopped()
   @tracker == reading.tracker
     and @bottle.times(:garbled_edges)
       == earlier.bottle.times(:garbled_edges) + reading.garbled + Int(ends_dark)
+    and (has_given_up or @history.shadows() == earlier.history.shadows() + reading.shadows)
+}
+
+// Whether this is `earlier` with just one more shadow dealt with.
+spec fn Counter.has_added(self, earlier: Counter, shadow: Shadow) -> Bool {
+  @history.shadows() == earlier.history.shadows() + [shadow]
+    and @bottle.times(:garbled_edges) == earlier.bottle.times(:garbled_edges)
+    and (@phase is :done) == (earlier.phase is :done)
 }
 
 // `previous` is the last bottle's calibration, which is dropped unless it's for the same product.
@@ -106,6 +138,8 @@ pub fn Counter.new(
   claim result.settings == settings
     and result.product == product
     and result.bottle == Bottle(ordered)
+  claim result.calibration
+    == if previous is some(known) and known.product == product { previous } else { none }
 
   var counter = Counter {
     settings,
@@ -116,7 +150,11 @@ pub fn Counter.new(
     bottle: Bottle(ordered),
   }
 
-  if previous is some(known) and known.product == product { counter.start_filling(known, 0, 0) }
+  if previous is some(known) and known.product == product {
+    counter.calibration = known
+    counter.phase.start_filling(edit counter.gate, 0, 0)
+  }
+
   counter
 }
 
@@ -209,6 +247,15 @@ pub fn Counter.finished_bottle(self) -> Bottle? {
   claim if result is some(finished) and @queue.has_overflowed { not finished.passes() }
   claim if result is some(finished) { finished == @bottle and @queue.size == 0 }
 
+  // The pass rule, in terms of all the shadows that followed learning.
+  claim if result is some(finished) {
+    finished.passes()
+      == (@history.tablets() == finished.ordered
+        and @history.is_beyond_doubt()
+        and finished.times(:garbled_edges) == 0
+        and not @queue.has_overflowed)
+  }
+
   if @phase is :done { @bottle } else { none }
 }
 
@@ -216,10 +263,15 @@ fn Counter.learn(edit self, shadow: Shadow, now: Time) {
   proved require @phase is :learning
 
   claim @holds_all_until(now)
+  claim @has_added(old self, shadow)
 
+  @history = proof_only(History { ..@history, samples: @history.samples + [shadow] })
   match @learner.add(shadow.shape, @settings.tolerance) {
     :needs_more => {}
-    :learned(learned) => @start_filling(learned, now, settling_time(@settings))
+    :learned(learned) => {
+      @calibration = learned
+      @phase.start_filling(edit @gate, now, settling_time(@settings))
+    }
     :inconsistent => {
       @bottle.raise(:no_calibration)
       @phase.stop(edit @gate, now, @settings)
@@ -233,19 +285,24 @@ fn Counter.judge(edit self, shadow: Shadow, now: Time) {
       or any doubt in Doubt.all { @bottle.times(doubt) > 0 }
   }
 
+  claim @calibration is none or @has_added(old self, shadow)
+  claim if @calibration is none { identical(self, old self) }
+
   // Without a calibration, the gate never opens and the bottle is already in doubt.
   known = @calibration else return
   finding = known.classify(@product, shadow.shape, @settings.tolerance)
-  @bottle.record(finding, @gate.route(shadow))
+  destination = @gate.route(shadow)
+  @bottle.record(finding, destination)
+  spec judgment = Judgment { shadow, finding, destination }
+  @history = proof_only(History { ..@history, judged: @history.judged + [judgment] })
   if @bottle.count >= @bottle.ordered { @phase.stop(edit @gate, now, @settings) }
 }
 
-fn Counter.start_filling(edit self, known: Calibration, now: Time, pause: Size) {
-  proved require known.product == @product and @phase is :learning
+fn Phase.start_filling(edit self, edit gate: Gate, now: Time, pause: Size) {
+  proved require gate.timer == GateTimer {}
 
-  @calibration = known
-  @gate.open(now + pause)
-  @phase = :opening(now + pause + @settings.gate_delay.micros())
+  gate.open(now + pause)
+  self = :opening(now + pause + gate.delay)
 }
 
 fn Phase.stop(edit self, edit gate: Gate, now: Time, settings: Settings) {
