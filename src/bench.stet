@@ -26,6 +26,12 @@ pub type Bench { settings: Settings, seed: Int, filled: Int = 0, calibration: Ca
 pub fn Bench.new(settings: Settings, seed: Int) -> Bench { Bench { settings, seed } }
 
 pub fn Bench.fill(edit self, id: ProductId, stock: Stock, ordered: OrderSize) -> Outcome {
+  claim result.bottle.ordered == ordered
+
+  // The counter is told the true product, so it drops any other product's calibration.
+  claim before Counter.new(_, product, _, _) { product.id == id and product.length == stock.length }
+  claim if @calibration is some(known) { known.product.id == id }
+
   // Each bottle has its own random numbers, so a change in one doesn't reshuffle the rest.
   rng = random.stream(@seed, @filled)
   var rig = Rig(stock, rng, @settings.coast.micros(), @settings.gate_delay.micros())

@@ -44,6 +44,12 @@ fn fill_all(all_orders: [Order], settings: Settings, seed: Int) -> Bool {
       }
   }
 
+  claim before Bench.fill(_, id, stock, tablets) {
+    any order in all_orders {
+      order.id == id and order.stock == stock and order.tablets == tablets
+    }
+  }
+
   var bench = Bench(settings, seed), report = Report(all_orders)
   io.with_stdout(print => {
     print(report.heading())

@@ -27,6 +27,14 @@ TabletRow is csv.Csv
 OrderRow is csv.Csv
 
 pub type Catalog { products: Map<Text, (ProductId, Stock)> }
+  claim has_distinct_ids(@products)
+
+spec fn has_distinct_ids(products: Map<Text, (ProductId, Stock)>) -> Bool {
+  every name, (id, _) in products {
+    every other_name, (other_id, _) in products { name == other_name or id != other_id }
+  }
+}
+
 pub data Order { name: Text, id: ProductId, stock: Stock, tablets: OrderSize, bottles: BottleCount }
 
 pub data Mistake { line: Int, message: Text }
@@ -39,6 +47,9 @@ pub fn read_catalog(text: Str) -> Catalog {
   var products = Map<Text, (ProductId, Stock)>()
   optional: [Str] = ["spread_percent", "touching_percent", "broken_percent"]
   for (line, row) in read_rows<TabletRow>(text, optional) {
+    invariant has_distinct_ids(products)
+    invariant every _, (id, _) in products { Int(id) < products.size }
+
     if products.has(row.product) {
       fail Mistake { line, message: "{row.product} is listed twice" }
     }
@@ -59,6 +70,13 @@ pub fn read_catalog(text: Str) -> Catalog {
 }
 
 pub fn read_orders(text: Str, catalog: Catalog) -> List<Order> {
+  // A calibration goes by the id, so two products must never share one.
+  claim if succeeds {
+    every a in result {
+      every b in result { (a.id == b.id) == (a.name == b.name) }
+    }
+  }
+
   read_rows<OrderRow>(text, ["bottles"]).map(((line, row)) => {
     (id, stock) = catalog.products.get(row.product)
       else fail Mistake { line, message: "no sizes were given for {row.product}" }

@@ -18,6 +18,14 @@ test "two products of the same size are still two products" {
   expect orders[0].id != orders[1].id and orders[0].id == orders[2].id
 }
 
+test "names that differ in any way but surrounding spaces are different products" {
+  other = each("A b", "a  b", "ab", "á b")
+  catalog = read_catalog("{header}\na b,7,7,3\n{other},7,7,3")
+  orders = read_orders("product,tablets\na b,1\n{other},1\n  a b ,1", catalog)
+  expect orders[0].id != orders[1].id and orders[0].id == orders[2].id
+  expect refusal("{twins} a ,7,7,3") == "a is listed twice, on line 4"
+}
+
 test "mistakes are refused with their line" {
   expect refusal("{twins}a,8,8,3") == "a is listed twice, on line 4"
   expect refusal("{header},broken\na,7,7,3,5") == `unknown column "broken", on line 1`
