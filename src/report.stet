@@ -47,6 +47,8 @@ pub fn Report.add(edit self, name: Str, outcome: Outcome) -> Text {
   claim @is_all_good()
     == ((old self).is_all_good() and outcome.bottle.passes() and not outcome.is_wrong_pass())
 
+  claim outcome.bottle.passes() or result.contains("REVIEW")
+
   @bottles += 1
   @passed += Int(outcome.bottle.passes())
   @wrongly_passed += Int(outcome.is_wrong_pass())

@@ -34,3 +34,11 @@ test "a line for each bottle, and the totals" {
 
     """
 }
+
+test "an exact bottle with any one doubt is printed and totaled as for review" {
+  var report = Report([]), filled = counted(2)
+  filled.raise(each(Doubt.all))
+  line = report.add("a", Outcome { bottle: filled, truth: Truth { tablets: 2 }, micros: 0 })
+  expect line.words().list()[..6].join(" ") == "1 a 2 2 REVIEW 2"
+  expect report.summary() == "\n1 bottle in 0.0 s: 0 passed (0 wrongly), 1 for review\n"
+}

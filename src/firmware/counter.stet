@@ -124,7 +124,14 @@ spec fn Counter.has_read(self, earlier: Counter, edges: [Edge]) -> Bool {
 spec fn Counter.has_added(self, earlier: Counter, shadow: Shadow) -> Bool {
   @history.shadows() == earlier.history.shadows() + [shadow]
     and @bottle.times(:garbled_edges) == earlier.bottle.times(:garbled_edges)
-    and (@phase is :done) == (earlier.phase is :done)
+}
+
+// Whether a stop that came before `now` stands, and one that came at `now` allows time to settle.
+spec fn Counter.lets_pieces_settle(self, earlier: Phase, now: Int) -> Bool {
+  if earlier.is_stopped() { return @phase == earlier }
+  not @phase.is_stopped()
+    or (@phase is :settling(until)
+      and until >= now + @settings.coast.micros() + chute_clearing_time)
 }
 
 // `previous` is the last bottle's calibration, which is dropped unless it's for the same product.
@@ -182,13 +189,20 @@ pub fn Counter.poll(edit self, now: Time) {
   // The gate holds back all that has passed the beams by the time that learning ends.
   claim if old @calibration is none { @holds_all_until(now) }
 
+  // The verdict waits until all that the tray can still drop has fallen.
+  claim if old @phase is :settling(until) and now >= until {
+    @phase is :done
+  } else {
+    @lets_pieces_settle(old @phase, now)
+  }
+
   while @queue.pop() is some(edge) {
     spec read = edges.size - @queue.size
 
     invariant read >= 0
       and every place in 0..@queue.size { @queue.waiting(place) == edges[read + place] }
     invariant @has_read(old self, edges[..read])
-    invariant (@phase is :done) == (old @phase is :done)
+    invariant @lets_pieces_settle(old @phase, now)
     invariant if old @calibration is none { @holds_all_until(now) }
     decreases @queue.size
 
@@ -264,6 +278,8 @@ fn Counter.learn(edit self, shadow: Shadow, now: Time) {
 
   claim @holds_all_until(now)
   claim @has_added(old self, shadow)
+  claim @lets_pieces_settle(old @phase, now)
+  claim before Learner.add(_, _, tolerance) { tolerance == old @settings.tolerance }
 
   @history = proof_only(History { ..@history, samples: @history.samples + [shadow] })
   match @learner.add(shadow.shape, @settings.tolerance) {
@@ -287,6 +303,7 @@ fn Counter.judge(edit self, shadow: Shadow, now: Time) {
 
   claim @calibration is none or @has_added(old self, shadow)
   claim if @calibration is none { identical(self, old self) }
+  claim @lets_pieces_settle(old @phase, now)
 
   // Without a calibration, the gate never opens and the bottle is already in doubt.
   known = @calibration else return

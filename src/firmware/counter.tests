@@ -167,3 +167,9 @@ test "a bottle isn't finished until a slow gate has shut" {
   expect hand.counter.finished_bottle() is none
   expect hand.finish().passes()
 }
+
+test "after learning, the gate stays shut until the tray has stopped and the chute is clear" {
+  var hand = Hand { counter: Counter(Settings { ..quick, coast: 2s }, aspirin, 1, none) }
+  for _ in 0..3 { hand.drop(:single) }
+  expect hand.counter.outputs().gate.open_at == hand.now + 2_000_000 + chute_clearing_time
+}

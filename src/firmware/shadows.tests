@@ -39,7 +39,10 @@ test "edges that no piece could make are garbled" {
   huge = u32.max_value()
   expect track([clear(9, :side, 1)]) == [:garbled]
   expect track([dark(5, :side), dark(9, :side)]) == [:garbled]
-  expect track([dark(5, :side), clear(9, :side, 1)]) == [:garbled]
+  for beam in Beam.all {
+    expect track([dark(5, beam), clear(9, beam, 1)]) == [:garbled]
+  }
+
   expect track(both + [clear(5, :front, 1), clear(5, :side, 1)]) == [:garbled]
   expect track(both + [clear(2, :front, 1), clear(2, :side, 1)]) == [:garbled]
   expect track(both + [clear(9, :front, 1), clear(1 << 40, :side, 1)]) == [:garbled]

@@ -29,3 +29,15 @@ test "the gate divides the pieces between the bottle and the cup, and loses none
   expect 0 < partly.tablets < open.tablets
   expect partly.tablets + partly.fragments + partly.held == shut.held
 }
+
+test "even the longest runs clear the chute in the stated time" {
+  longest = Stock { ..rough, length: 50, spread: 10, touching: 100, broken: 0 }
+  var rig = Rig(longest, random.new(each(0..20)), 0, 0)
+  rig.write(Outputs { drive: 100, gate: GateTimer {} })
+  tipped_at = rig.next_edge_at() else panic("the tray is running")
+  rig.run_until(tipped_at, _ => {})
+  rig.write(Outputs { drive: 0, gate: GateTimer {} })
+  expect not rig.is_at_rest()
+  rig.run_until(tipped_at + machine.chute_clearing_time, _ => {})
+  expect rig.is_at_rest() and rig.truth == Truth { held: 4 }
+}
