@@ -13,6 +13,18 @@ test "columns are found by name, and missing or empty ones get their defaults" {
     == [Order { name: "a", id: ProductId(0), stock, tablets: 28, bottles: 1 }]
 }
 
+test "a given spread and chance of touching are used, and one piece in 1,000 is broken by default" {
+  catalog = read_catalog("{header},spread_percent,touching_percent\na,7,6,3,4.5,30")
+  expect read_orders("product,tablets\na,1", catalog)[0].stock
+    == Stock { length: 7, width: 6, thickness: 3, spread: 4.5, touching: 30, broken: 0.1 }
+}
+
+test "a name can't forge a line of the report" {
+  name = each("a\nb", "a\rb", "a\u{1b}[2Kb")
+  expect refusal("{header}\n\"{name}\",7,7,3")
+    == "product: can't be blank, or have control characters, on line 2"
+}
+
 test "two products of the same size are still two products" {
   orders = read_orders("product,tablets,bottles\na,1,2\nb,1,2\na,5,", read_catalog(twins))
   expect orders[0].id != orders[1].id and orders[0].id == orders[2].id
@@ -34,6 +46,8 @@ test "mistakes are refused with their line" {
     == "product: can't be blank, or have control characters, on line 2"
   expect refusal(twins, "product,tablets\na,1\nc,1") == "no sizes were given for c, on line 3"
   expect refusal(twins, "product,tablets\na,0") == "tablets: must be at least 1, on line 2"
+  expect refusal(twins, "product,tablets,bottles\na,1,0")
+    == "bottles: must be at least 1, on line 2"
   expect refusal(twins, "product\na") == "tablets: there's no column with this name, on line 2"
 }
 

@@ -1,3 +1,4 @@
+import ./orders { read_catalog, read_orders }
 import ./sim/rig { Truth }
 
 fn counted(count: Size) -> Bottle {
@@ -41,4 +42,12 @@ test "an exact bottle with any one doubt is printed and totaled as for review" {
   line = report.add("a", Outcome { bottle: filled, truth: Truth { tablets: 2 }, micros: 0 })
   expect line.words().list()[..6].join(" ") == "1 a 2 2 REVIEW 2"
   expect report.summary() == "\n1 bottle in 0.0 s: 0 passed (0 wrongly), 1 for review\n"
+}
+
+test "the columns line up for a long name and a large order" {
+  name = "metformin 500"
+  catalog = read_catalog("product,length_mm,width_mm,thickness_mm\n{name},7,7,3")
+  var report = Report(read_orders("product,tablets\n{name},10000000", catalog))
+  line = report.add(name, Outcome { bottle: Bottle(10_000_000), truth: Truth {}, micros: 0 })
+  expect line.find_bytes("REVIEW") == report.heading().find_bytes("verdict")
 }

@@ -26,3 +26,15 @@ test "fragments come at the stated rate, and are a fifth to four fifths of a tab
   expect 340 < fragments.size < 460
   expect fragments.all(run => 2.0 <= run.length <= 8.0)
 }
+
+test "lengths vary by the whole spread, and no more" {
+  lengths = draw_runs(Stock { ..perfect, spread: 10 }, 1.0).map(run => run.length)
+  expect lengths.all(length => 9.0 <= length <= 11.0)
+  expect lengths.any(length => length < 9.1) and lengths.any(length => length > 10.9)
+}
+
+test "up to four tablets touch, and each overlaps the last by up to a quarter" {
+  runs = draw_runs(Stock { ..perfect, touching: 100 }, 1.0)
+  expect runs.all(run => run.size == 4 and 32.5 <= run.length <= 40.0)
+  expect runs.any(run => run.length < 33.5) and runs.any(run => run.length > 39.0)
+}

@@ -41,3 +41,10 @@ test "even the longest runs clear the chute in the stated time" {
   rig.run_until(tipped_at + machine.chute_clearing_time, _ => {})
   expect rig.is_at_rest() and rig.truth == Truth { held: 4 }
 }
+
+test "pieces pass the beams at 1 m/s, give or take 2%" {
+  (edges, _) = shake(Stock { ..rough, length: 1, spread: 0, touching: 0, broken: 0 }, GateTimer {})
+  durations = edges.chunks(4).map(shadow => shadow[2].at - shadow[0].at)
+  expect durations.all(micros => 980 <= micros <= 1020)
+  expect durations.any(micros => micros < 985) and durations.any(micros => micros > 1015)
+}
