@@ -44,6 +44,10 @@ fn fill_all(all_orders: [Order], settings: Settings, seed: Int) -> Bool {
       }
   }
 
+  claim if succeeds {
+    Bench.fill.calls.size == all_orders.sum(order => order.bottles)
+  }
+
   claim before Bench.fill(_, id, stock, tablets) {
     any order in all_orders {
       order.id == id and order.stock == stock and order.tablets == tablets

@@ -40,6 +40,7 @@ pub type Counter {
   claim if @phase is :done and @queue.has_overflowed { @bottle.times(:queue_overflow) > 0 }
   claim if @phase is :learning { @calibration is none and @bottle.count == 0 }
   claim if @phase is :done { @queue.size == 0 }
+  claim @queue.depth == @settings.queue
 
   // The order and the settings never change, and neither a count nor a doubt is taken back.
   claim every method {
@@ -145,6 +146,7 @@ pub fn Counter.new(
   claim result.settings == settings
     and result.product == product
     and result.bottle == Bottle(ordered)
+  claim result.queue.size == 0 and not result.tracker.is_dark() and result.history == History {}
   claim result.calibration
     == if previous is some(known) and known.product == product { previous } else { none }
 
@@ -170,6 +172,7 @@ pub fn Counter.on_edge(edit self, edge: Edge) {
   claim never allocates
   claim terminates
   claim @phase is :done or @queue.has_overflowed or @queue.edges() == (old @queue).edges() + [edge]
+  claim @queue.has_overflowed == (old @queue.has_overflowed or old @queue.size == @settings.queue)
   claim identical(self, Counter { ..old self, queue: @queue })
 
   if @phase is not :done { @queue.push(edge) }
