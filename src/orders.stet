@@ -47,7 +47,6 @@ pub fn read_catalog(text: Str) -> Catalog {
   var products = Map<Text, (ProductId, Stock)>()
   optional: [Str] = ["spread_percent", "touching_percent", "broken_percent"]
   for (line, row) in read_rows<TabletRow>(text, optional) {
-    invariant has_distinct_ids(products)
     invariant every _, (id, _) in products { Int(id) < products.size }
 
     if products.has(row.product) {

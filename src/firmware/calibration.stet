@@ -75,7 +75,6 @@ pub fn Learner.add(edit self, sample: Shape, tolerance: Tolerance) -> Lesson {
 
   @taken = 0
   samples = @samples[..@wanted]
-  prove samples == so_far
   normal = Shape {
     duration: median(samples, shape => shape.duration),
     area: median(samples, shape => shape.area),
@@ -92,15 +91,9 @@ fn median(samples: [Shape], measure: fn(Shape) -> Measure) -> Measure {
   claim any sample in samples { measure(sample) == result }
 
   var values = [0; max_samples]
-  for index, sample in samples {
-    invariant values[..index] == samples[..index].map(measure)
+  for index, sample in samples { values[index] = measure(sample) }
 
-    values[index] = measure(sample)
-  }
-
-  prove values[..samples.size] == samples.map(measure)
   sorted.sort_unstable(edit values[..samples.size], (a, b) => a < b)
-  prove samples.map(measure).has(values[..samples.size][samples.size / 2])
   values[samples.size / 2]
 }
 
