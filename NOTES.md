@@ -12,13 +12,17 @@
 3. An overflowed event queue sends the bottle for review. No edge is lost unnoticed.
 4. Calibration from one product is never used for another.
 5. A tablet is counted only if it's sure to get past the gate, and one that might go either way is a doubt.
-6. The feed never speeds up as the target nears, and is off once the order is reached.
+6. The feed never speeds up as the target nears. It stays off once the order is reached, the queue overflows or a calibration fails.
 7. Handling edges takes the same memory however many there are.
+8. Each shadow after learning is judged just once, and the count never goes down.
+9. The tablets that are learned from never reach the bottle, and no move of the gate changes where a judged piece lands.
+10. A passed bottle that holds a fragment, or the wrong number of whole tablets, is flagged and fails the run.
 
 ## Other rules
 - The counter keeps one calibration, so it learns again at every change of product, even back to an earlier one. Names that differ in any way but surrounding spaces are different products.
 - Learning takes the median shadow. It fails unless two thirds of the samples match that, and its duration is within 15% of what the product's length predicts. The bottle then goes for review empty, and the next one tries again.
 - An overflow stops the feed, so that bottle is usually short. After a doubtful shadow, filling goes on.
+- A garbled edge or an overflow sends the bottle for review even if it comes during learning.
 - The tolerance is a share of one tablet, however many are touching. Four touching tablets are always an unclear shadow.
 - A bottle's seconds include learning, and waiting for the tray and the gate to come to rest.
 - The hopper never runs out.
