@@ -52,3 +52,6 @@ expect_exit 141 to_head "$PROGRAM" fill tablets.csv many.csv
 
 expect_exit 0 "$PROGRAM" fill --help
 expect_text out --slow-at
+
+expect_exit 3 to_full_disk "$PROGRAM" fill --help
+expect_text err 'tablet-counter: the output is incomplete'
