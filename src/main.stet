@@ -79,6 +79,11 @@ fn main() -> u8 {
   claim if fill_all returned false { result == 1 }
   claim if fill_all failed _ { result == 3 }
 
+  // All output goes where its loss is noticed, and any loss is reported.
+  claim never uses Console except [io.with_stdout, cli.read]
+  claim before cli.read(prints_help: prints) { not prints }
+  claim (result == 3) == (io.with_stdout failed _)
+
   options = cli.read<Options>("tablet-counter") catch e { return cli.report(e) }
   :fill(tablets_file, orders_file, settings) = options.command
   all_orders = load(tablets_file, orders_file) catch e { return report_error(2, "{e}") }
