@@ -73,6 +73,18 @@ fn report_error(exit_code: u8, message: Str) -> u8 {
   io.report(exit_code, "tablet-counter: {system.unquoted_line(message)}")
 }
 
+fn report_lost_output(failure: io.Error) -> u8 {
+  report_error(3, "the output is incomplete: {failure}")
+}
+
+fn print_help(lines: [LogLine]) -> u8 {
+  io.with_stdout(print => for line in lines { print("{line.unquoted()}\n") }) catch e {
+    return report_lost_output(e)
+  }
+
+  0
+}
+
 fn main() -> u8 {
   claim if load failed _ { result == 2 and fill_all never called }
   claim if fill_all returned true { result == 0 }
@@ -84,11 +96,15 @@ fn main() -> u8 {
   claim before cli.read(prints_help: prints) { not prints }
   claim (result == 3) == (io.with_stdout failed _)
 
-  options = cli.read<Options>("tablet-counter") catch e { return cli.report(e) }
+  options = cli.read<Options>("tablet-counter", prints_help: false) catch e {
+    if e.reason is :help { return print_help(e.help) }
+    return report_error(2, "{e} (see --help)")
+  }
+
   :fill(tablets_file, orders_file, settings) = options.command
   all_orders = load(tablets_file, orders_file) catch e { return report_error(2, "{e}") }
   is_all_good = fill_all(all_orders, settings, options.seed) catch e {
-    return report_error(3, "the output is incomplete: {e}")
+    return report_lost_output(e)
   }
 
   if is_all_good { 0 } else { 1 }
