@@ -55,3 +55,7 @@ test "an empty file isn't taken for a day with no orders" {
   expect refusal(twins, each("", "\n")) == "the header is missing, on line 1"
   expect refusal(twins, "product,tablets\n") == "accepted"
 }
+
+test "nor is a file that was cut off in its header" {
+  expect refusal(twins, "product") == `missing column "tablets", on line 1`
+}
