@@ -59,3 +59,18 @@ test "an empty file isn't taken for a day with no orders" {
 test "nor is a file that was cut off in its header" {
   expect refusal(twins, "product") == `missing column "tablets", on line 1`
 }
+
+test "a header is accepted exactly when it has every column without a default, rows or no rows" {
+  is_tablets_file = each(true, false)
+  (required, optional) = if is_tablets_file {
+    (header, "spread_percent,touching_percent,broken_percent")
+  } else {
+    ("product,tablets", "bottles")
+  }
+
+  names = "{required},{optional}".split(',').filter(_ => each(true, false))
+  row = names.map(_ => "1").join(",")
+  file = "{names.join(",")}\n{each("", row)}"
+  answer = if is_tablets_file { refusal(file) } else { refusal("{header}\n1,7,7,3", file) }
+  expect (answer == "accepted") == required.split(',').all(name => names.has(name))
+}
