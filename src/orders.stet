@@ -95,6 +95,11 @@ fn read_rows<Row: csv.Csv + Owned>(text: Str, optional: [Str]) -> List<(Int, Row
     fail Mistake { line: reader.line, message: "unknown column \"{unknown}\"" }
   }
 
+  required = known.filter(name => not optional.has(name))
+  if required.first_where(name => not reader.names.has(name)) is some(missing) {
+    fail Mistake { line: reader.line, message: "missing column \"{missing}\"" }
+  }
+
   options = csv.RecordOptions { allow_missing: optional, trim_cells: true }
   while reader.next() { rows.push((reader.line, reader.decode<Row>(options))) }
   rows

@@ -48,7 +48,7 @@ test "mistakes are refused with their line" {
   expect refusal(twins, "product,tablets\na,0") == "tablets: must be at least 1, on line 2"
   expect refusal(twins, "product,tablets,bottles\na,1,0")
     == "bottles: must be at least 1, on line 2"
-  expect refusal(twins, "product\na") == "tablets: there's no column with this name, on line 2"
+  expect refusal(twins, "product\na") == `missing column "tablets", on line 1`
 }
 
 test "an empty file isn't taken for a day with no orders" {
