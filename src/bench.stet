@@ -32,6 +32,20 @@ pub fn Bench.fill(edit self, id: ProductId, stock: Stock, ordered: OrderSize) ->
   claim before Counter.new(_, product, _, _) { product.id == id and product.length == stock.length }
   claim if @calibration is some(known) { known.product.id == id }
 
+  // What's tried is the given stock on the given settings.
+  claim before Counter.new(settings, _, _, _) { settings == old @settings }
+  claim before Rig.new(fed, _, coast, gate_delay) {
+    fed == stock
+      and coast == (old @settings).coast.micros()
+      and gate_delay == (old @settings).gate_delay.micros()
+  }
+
+  claim @settings == old @settings
+
+  // One counter sees the whole bottle, and its verdict is passed on as it is.
+  claim Counter.new.calls.size == 1
+  claim last Counter.finished_bottle returned some(finished) and finished == result.bottle
+
   // Each bottle has its own random numbers, so a change in one doesn't reshuffle the rest.
   rng = random.stream(@seed, @filled)
   var rig = Rig(stock, rng, @settings.coast.micros(), @settings.gate_delay.micros())

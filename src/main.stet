@@ -48,6 +48,7 @@ fn fill_all(all_orders: [Order], settings: Settings, seed: Int) -> Bool {
     Bench.fill.calls.size == all_orders.sum(order => order.bottles)
   }
 
+  claim before Bench.new(tried, first_seed) { tried == settings and first_seed == seed }
   claim before Bench.fill(_, id, stock, tablets) {
     any order in all_orders {
       order.id == id and order.stock == stock and order.tablets == tablets
@@ -87,6 +88,9 @@ fn print_help(lines: [LogLine]) -> u8 {
 
 fn main() -> u8 {
   claim if load failed _ { result == 2 and fill_all never called }
+  claim after load returned all_orders { fill_all(all_orders) called }
+  claim fill_all.calls.size <= 1
+  claim if result == 0 { fill_all returned true or print_help called }
   claim if fill_all returned true { result == 0 }
   claim if fill_all returned false { result == 1 }
   claim if fill_all failed _ { result == 3 }

@@ -171,7 +171,12 @@ pub fn Counter.new(
 pub fn Counter.on_edge(edit self, edge: Edge) {
   claim never allocates
   claim terminates
-  claim @phase is :done or @queue.has_overflowed or @queue.edges() == (old @queue).edges() + [edge]
+  claim if @phase is :done or old @queue.size == @settings.queue {
+    @queue.edges() == (old @queue).edges()
+  } else {
+    @queue.edges() == (old @queue).edges() + [edge]
+  }
+
   claim @queue.has_overflowed == (old @queue.has_overflowed or old @queue.size == @settings.queue)
   claim identical(self, Counter { ..old self, queue: @queue })
 
@@ -235,6 +240,7 @@ pub fn Counter.poll(edit self, now: Time) {
 
 pub fn Counter.outputs(self) -> Outputs {
   claim never allocates
+  claim terminates
   claim if @bottle.count >= @bottle.ordered or @phase.is_stopped() { result.drive == 0 }
   claim if @phase is :filling {
     result.drive == feed.drive_for(@bottle.ordered - @bottle.count, @settings)
@@ -260,6 +266,9 @@ pub fn Counter.wake_at(self) -> Deadline? {
 }
 
 pub fn Counter.finished_bottle(self) -> Bottle? {
+  claim never allocates
+  claim terminates
+
   // An overflowed queue sends the bottle for review, and no verdict comes with edges still unread.
   claim if result is some(finished) and @queue.has_overflowed { not finished.passes() }
   claim if result is some(finished) { finished == @bottle and @queue.size == 0 }
@@ -282,7 +291,20 @@ fn Counter.learn(edit self, shadow: Shadow, now: Time) {
   claim @holds_all_until(now)
   claim @has_added(old self, shadow)
   claim @lets_pieces_settle(old @phase, now)
-  claim before Learner.add(_, _, tolerance) { tolerance == old @settings.tolerance }
+
+  // The learner is given this shadow, and its answer stands.
+  claim before Learner.add(_, shape, tolerance) {
+    shape == shadow.shape and tolerance == old @settings.tolerance
+  }
+
+  claim Learner.add.calls.size == 1
+  claim every Learner.add returned lesson {
+    match lesson {
+      :needs_more => @phase is :learning
+      :learned(learned) => @calibration == learned and @phase is :opening(_)
+      :inconsistent => @bottle.times(:no_calibration) > 0
+    }
+  }
 
   @history = proof_only(History { ..@history, samples: @history.samples + [shadow] })
   match @learner.add(shadow.shape, @settings.tolerance) {

@@ -8,6 +8,9 @@ import ../settings { Settings }
 pub fn drive_for(remaining: Int, settings: Settings) -> Drive {
   claim (result == 0) == (remaining <= 0)
 
+  // The last tablets are never hurried.
+  claim if remaining <= settings.slow_at { result <= settings.slow }
+
   if remaining <= 0 { return 0 }
   if remaining <= settings.slow_at { settings.slow } else { settings.fast }
 }
