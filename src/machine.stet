@@ -39,6 +39,7 @@ pub type Deadline = Int where 0 <= it <= 1 << 61
 
 // The timer moves the gate by itself at these times, so a late main loop can't delay it. Each move
 // takes effect after the gate's delay. While the gate is shut, pieces slide into a holding cup.
+// Shutting is final: it cancels an opening that's set for a later time.
 pub data GateTimer { open_at: Deadline? = none, shut_at: Deadline? = none }
 
 // How hard the tray vibrates, as a percentage of its most.

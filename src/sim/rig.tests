@@ -30,6 +30,26 @@ test "the gate divides the pieces between the bottle and the cup, and loses none
   expect partly.tablets + partly.fragments + partly.held == shut.held
 }
 
+test "shutting the gate cancels a later opening" {
+  expect shake(rough, GateTimer { open_at: 500_000, shut_at: 200_000 })
+    == shake(rough, GateTimer {})
+}
+
+type Pause = Int where 0 <= it <= 200_000
+
+test "an edge is stamped between the last pass of the main loop and this one" (
+  stock: Stock,
+  pauses: List<Pause>,
+  seed: Int,
+) {
+  var rig = Rig(stock, random.new(seed), 300_000, 20_000), now = 0
+  rig.write(Outputs { drive: 100, gate: GateTimer {} })
+  for pause in pauses {
+    rig.run_until(now + pause, edge => { expect now <= edge.at <= now + pause })
+    now += pause
+  }
+}
+
 test "even the longest runs clear the chute in the stated time" {
   longest = Stock { ..rough, length: 50, spread: 10, touching: 100, broken: 0 }
   var rig = Rig(longest, random.new(each(0..20)), 0, 0)
