@@ -74,6 +74,17 @@ test "with whole and even tablets, no settings pass a wrong bottle" (
   }
 }
 
+// The test above would let a counter send every bottle for review.
+test "sound tablets of any size are learned, and fill a bottle exactly" (
+  drawn: Stock,
+  ordered: SmallOrder,
+  seed: Int,
+) {
+  var bench = Bench(Settings { fast: 20 }, seed)
+  outcome = bench.fill(ProductId(0), Stock { ..drawn, spread: 1, touching: 0, broken: 0 }, ordered)
+  expect outcome.bottle.passes() and outcome.truth.tablets == ordered
+}
+
 test "any stock on any settings ends with the order reached, or a reason why not" (
   settings: Settings,
   stock: Stock,

@@ -40,6 +40,32 @@ test "sound tablets fill every bottle exactly" with scenarios {
   })
 }
 
+type Few = Int where 1 <= it <= 4
+
+test "each bottle gets one line, in the sequence of the orders" (rows: List<(Bool, Few, Few)>)
+    with scenarios {
+  var text = "", expected = List<Text>()
+  for (is_sound, tablets, bottles) in rows {
+    name = if is_sound { "sound" } else { "crushed" }
+    text.add("{name},{tablets},{bottles}\n")
+    ending = if is_sound {
+      "{tablets} pass {tablets} 0: none"
+    } else {
+      "0 REVIEW 0 0: {tablets} short, 1 failed calibration"
+    }
+
+    for _ in 0..bottles {
+      expected.push("{expected.size + 1} {name} {tablets} {ending}")
+    }
+  }
+
+  with_orders(text, () => {
+    run = run_command("fill t o")
+    expect bottle_lines(run.stdout) == expected
+    expect run.exit_code == if rows.all(row => row.0) { 0 } else { 1 }
+  })
+}
+
 test "a product that can't be learned doesn't borrow the last one's calibration" with scenarios {
   with_orders("sound,5,1\ncrushed,5,1\nsound,5,1", () => {
     run = run_command("fill t o")

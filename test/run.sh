@@ -23,6 +23,7 @@ printf 'aspirin,7,7,3,0,0\n' >> tablets.csv
 printf 'product,tablets,bottles\naspirin,28,10000\n' > many.csv
 expect_exit 0 "$PROGRAM" fill tablets.csv many.csv
 expect_text out '10,000 passed (0 wrongly), 0 for review'
+[ "$(grep -c ' aspirin ' out)" = 10000 ] || { echo "a bottle's line is missing"; exit 1; }
 
 expect_exit 1 "$PROGRAM" fill tablets.csv many.csv --poll 100ms --queue 4
 expect_text out ' 0 passed (0 wrongly), 10,000 for review'
