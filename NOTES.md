@@ -1,14 +1,7 @@
 # Notes
 
 ## Open questions
-- **What are the real machine's figures?** The spec gives none. Here the tray runs at up to 400 mm/s, and the chance of touching goes with the square of its speed. Pieces pass the beams at 1 m/s, give or take 2%, and the gate is 60 mm below. A fragment is 20% to 80% of a tablet, so smaller chips aren't simulated. The figures are in src/machine.stet and src/sim.
-- **Is an occasional wrong pass acceptable?** Here it happens even on the default settings, when touching fragments add up to a tablet's duration and area (README.md has the rate). The simulation flags it, but a real counter couldn't. Ruling it out would take a sensor that sees the notch between two pieces, or a check by weight.
-- **Do overlapping tablets shade each other?** Here they don't: their lengths overlap, but their areas add up in full. If real ones lose area, more pairs would go for review than this shows.
-- **Does shutting the real gate cancel an opening that's still to come?** Here it does. An overflow just after learning relies on that. A timer that made both moves would leave the gate open for the next bottle, and the firmware would have to withdraw the opening itself.
-- **Should a closed pipe count as lost output?** Here `| head` gives the usual 141, and not 3.
-- **Do the tablets that the counter learns from go in the first bottle?** Here they don't. They fall with the gate shut, so a fragment among them isn't held against the bottle.
-- **Does a doubtful shadow matter if the gate held it back?** Here it does. The spec says "no shadow was doubtful", so every shadow after the learning ones can send the bottle for review.
-- **Where do held tablets go?** Here they go back to stock, and never into the next bottle.
+None.
 
 ## Rules that must always hold
 1. A bottle passes only when its count equals the order and no shadow was doubtful.
@@ -20,7 +13,10 @@
 7. Handling edges takes the same memory however many there are.
 8. Each shadow after learning is judged just once, and the count never goes down.
 9. The tablets that are learned from never reach the bottle, and no move of the gate changes where a judged piece lands.
-10. A passed bottle that holds a fragment, or the wrong number of whole tablets, is flagged and fails the run.
+10. A passed bottle that holds a fragment, or the wrong number of whole tablets, is flagged. It fails a run of `fill`, and counts as wrong in `tune`.
+11. Settings that wrongly passed one of a product's bottles, in its trial or check, are never chosen or saved for it.
+12. Each trial's figures are those that `fill` gives on just that product's orders, whatever else is tried.
+13. No bottle is filled on another product's settings.
 
 ## Other rules
 - The counter keeps one calibration, so it learns again at every change of product, even back to an earlier one. Names that differ in any way but surrounding spaces are different products.
@@ -30,4 +26,23 @@
 - The tolerance is a share of one tablet, however many are touching. A shadow with the area of four or more is always unclear.
 - A bottle's seconds include learning, and waiting for the tray and the gate to come to rest.
 - The hopper never runs out.
-- Both files are checked before any bottle is filled. An unknown or missing column, or a product that's listed twice among the sizes, is refused. A full header with no rows is accepted.
+- The tablets that are learned from fall with the gate shut, so a fragment among them isn't held against the first bottle.
+- Every shadow after the learning ones can send the bottle for review, even if the gate held it back.
+- Held tablets go back to stock, and never into the next bottle.
+- Shutting the gate cancels an opening that's still to come. An overflow just after learning relies on that.
+- The tray runs at up to 400 mm/s, and the chance of touching goes with the square of its speed. Pieces pass the beams at 1 m/s, give or take 2%, and the gate is 60 mm below. These figures are in src/machine.stet and src/sim.
+- Every file is checked before any bottle is filled. An unknown or missing column, or a product that's listed twice among the sizes or the settings, is refused. A full header with no rows is accepted.
+
+### Tuning
+- Each list is sorted and loses its repeats. Products are tried in the order in which they're first ordered. Fast varies slowest, then slow, slow-at and tolerance, and combinations with slow above fast are skipped.
+- A trial costs its machine time, plus `--review-time` for each bottle sent for review. Trials that passed some bottle, and none wrongly, are checked cheapest first on the next `--check` seeds. The first with no wrong pass there is chosen.
+- Costs are compared unrounded, and a tie goes to the earlier line. Checks add nothing to the printed figures.
+- `tune` refuses a list with an empty or out-of-range item, lists that leave no combination, and a check that would exceed the largest seed, even if nothing is ordered.
+- The table's columns are as wide as their widest cell or heading. No number has commas, in the table or in the line below it.
+- `--save` replaces its file whole or not at all, with a row for each choice. With no choices, it leaves just the header. It replaces whatever file it names, even one of the inputs.
+- The table is printed even if the save fails, and the file is saved even if the table is lost. Either gives 3.
+
+### Filling with a settings file
+- A product uses its row's values, for learning too. An empty cell, an absent column or an absent product takes the command line's value.
+- Every row is checked, even for a product that isn't ordered. It's refused if a value is outside its option's limits, its product has no sizes, or its slow ends up above its fast.
+- The command line's own `--slow` still can't be above its `--fast`, even if the file replaces them for every product.
