@@ -21,11 +21,17 @@ pub fn Outcome.is_wrong_pass(self) -> Bool {
   @bottle.passes() and (@truth.tablets != @bottle.ordered or @truth.fragments > 0)
 }
 
-pub type Bench { settings: Settings, seed: Int, filled: Int = 0, calibration: Calibration? = none }
+pub type Bench { seed: Int, filled: Int = 0, calibration: Calibration? = none }
 
-pub fn Bench.new(settings: Settings, seed: Int) -> Bench { Bench { settings, seed } }
+pub fn Bench.new(seed: Int) -> Bench { Bench { seed } }
 
-pub fn Bench.fill(edit self, id: ProductId, stock: Stock, ordered: OrderSize) -> Outcome {
+pub fn Bench.fill(
+  edit self,
+  settings: Settings,
+  id: ProductId,
+  stock: Stock,
+  ordered: OrderSize,
+) -> Outcome {
   claim result.bottle.ordered == ordered
 
   // The counter is told the true product, so it drops any other product's calibration.
@@ -33,14 +39,10 @@ pub fn Bench.fill(edit self, id: ProductId, stock: Stock, ordered: OrderSize) ->
   claim if @calibration is some(known) { known.product.id == id }
 
   // What's tried is the given stock on the given settings.
-  claim before Counter.new(settings, _, _, _) { settings == old @settings }
+  claim before Counter.new(tried, _, _, _) { tried == settings }
   claim before Rig.new(fed, _, coast, gate_delay) {
-    fed == stock
-      and coast == (old @settings).coast.micros()
-      and gate_delay == (old @settings).gate_delay.micros()
+    fed == stock and coast == settings.coast.micros() and gate_delay == settings.gate_delay.micros()
   }
-
-  claim @settings == old @settings
 
   // One counter sees the whole bottle, and its verdict is passed on as it is.
   claim Counter.new.calls.size == 1
@@ -48,8 +50,8 @@ pub fn Bench.fill(edit self, id: ProductId, stock: Stock, ordered: OrderSize) ->
 
   // Each bottle has its own random numbers, so a change in one doesn't reshuffle the rest.
   rng = random.stream(@seed, @filled)
-  var rig = Rig(stock, rng, @settings.coast.micros(), @settings.gate_delay.micros())
-  var counter = Counter(@settings, Product { id, length: stock.length }, ordered, @calibration)
+  var rig = Rig(stock, rng, settings.coast.micros(), settings.gate_delay.micros())
+  var counter = Counter(settings, Product { id, length: stock.length }, ordered, @calibration)
   var now: Time = 0
   loop {
     rig.run_until(now, edge => counter.on_edge(edge))
@@ -66,7 +68,7 @@ pub fn Bench.fill(edit self, id: ProductId, stock: Stock, ordered: OrderSize) ->
     }
 
     // Most passes of the main loop would find nothing to do, so skip to the first that does.
-    now = max(next_event(rig, counter), now + 1).round_up(@settings.poll.micros())
+    now = max(next_event(rig, counter), now + 1).round_up(settings.poll.micros())
   }
 }
 

@@ -6,8 +6,8 @@ const caplet = Stock { ..aspirin, length: 14 }
 type SmallOrder = Int where 1 <= it <= 40
 
 fn fill_many(settings: Settings, stock: Stock) -> List<Outcome> {
-  var bench = Bench(settings, 1)
-  List.filled_by(200, _ => bench.fill(ProductId(0), stock, 28))
+  var bench = Bench(1)
+  List.filled_by(200, _ => bench.fill(settings, ProductId(0), stock, 28))
 }
 
 fn passes(outcomes: [Outcome]) -> Int { outcomes.count(outcome => outcome.bottle.passes()) }
@@ -50,8 +50,8 @@ test "skipping idle passes changes nothing" {
 
   stock = Stock { ..aspirin, broken: each(5, 40) }
   seed = each(0..3)
-  var bench = Bench(settings, seed)
-  expect bench.fill(ProductId(0), stock, 20) == fill_plainly(settings, seed, stock, 20)
+  var bench = Bench(seed)
+  expect bench.fill(settings, ProductId(0), stock, 20) == fill_plainly(settings, seed, stock, 20)
 }
 
 // Very uneven tablets can fool a loose tolerance just as fragments can, so these are even.
@@ -61,10 +61,10 @@ test "with whole and even tablets, no settings pass a wrong bottle" (
   ordered: SmallOrder,
   seed: Int,
 ) {
-  var bench = Bench(settings, seed)
+  var bench = Bench(seed)
   stock = Stock { ..drawn, spread: 2, broken: 0 }
   for _ in 0..3 {
-    outcome = bench.fill(ProductId(0), stock, ordered)
+    outcome = bench.fill(settings, ProductId(0), stock, ordered)
     expect not outcome.is_wrong_pass()
 
     // Even in an overfilled bottle, a count with no doubt on it is the true one.
@@ -80,8 +80,14 @@ test "sound tablets of any size are learned, and fill a bottle exactly" (
   ordered: SmallOrder,
   seed: Int,
 ) {
-  var bench = Bench(Settings { fast: 20 }, seed)
-  outcome = bench.fill(ProductId(0), Stock { ..drawn, spread: 1, touching: 0, broken: 0 }, ordered)
+  settings = Settings { fast: 20 }
+  var bench = Bench(seed)
+  outcome = bench.fill(
+    settings,
+    ProductId(0),
+    Stock { ..drawn, spread: 1, touching: 0, broken: 0 },
+    ordered,
+  )
   expect outcome.bottle.passes() and outcome.truth.tablets == ordered
 }
 
@@ -91,8 +97,8 @@ test "any stock on any settings ends with the order reached, or a reason why not
   ordered: SmallOrder,
   seed: Int,
 ) {
-  var bench = Bench(settings, seed)
-  filled = bench.fill(ProductId(0), stock, ordered).bottle
+  var bench = Bench(seed)
+  filled = bench.fill(settings, ProductId(0), stock, ordered).bottle
   expect filled.count >= ordered
     or filled.times(:queue_overflow) + filled.times(:no_calibration) > 0
 }
@@ -102,8 +108,8 @@ test "the pieces that were learned from never reach the bottle" (
   stock: Stock,
   seed: Int,
 ) {
-  var bench = Bench(settings, seed)
-  truth = bench.fill(ProductId(0), stock, 1).truth
+  var bench = Bench(seed)
+  truth = bench.fill(settings, ProductId(0), stock, 1).truth
   if bench.calibration is none {
     expect truth.tablets + truth.fragments == 0
   } else {
@@ -144,9 +150,9 @@ test "a slow gate overfills, and the count says so" {
 
 // By aspirin's calibration, each caplet would count as two touching tablets, with no doubt at all.
 test "each change of product learns again" {
-  var bench = Bench(Settings {}, 1)
+  var bench = Bench(1)
   for (id, learns) in [(0, true), (0, false), (1, true), (1, false), (0, true)] {
-    outcome = bench.fill(ProductId(id), [aspirin, caplet][id], 28)
+    outcome = bench.fill(Settings {}, ProductId(id), [aspirin, caplet][id], 28)
     expect (outcome.truth.held >= 15) == learns
     expect outcome.bottle.passes() and outcome.truth.tablets == 28
   }

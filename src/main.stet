@@ -48,19 +48,19 @@ fn fill_all(all_orders: [Order], settings: Settings, seed: Int) -> Bool {
     Bench.fill.calls.size == all_orders.sum(order => order.bottles)
   }
 
-  claim before Bench.new(tried, first_seed) { tried == settings and first_seed == seed }
-  claim before Bench.fill(_, id, stock, tablets) {
-    any order in all_orders {
+  claim before Bench.new(first_seed) { first_seed == seed }
+  claim before Bench.fill(_, tried, id, stock, tablets) {
+    tried == settings and any order in all_orders {
       order.id == id and order.stock == stock and order.tablets == tablets
     }
   }
 
-  var bench = Bench(settings, seed), report = Report(all_orders)
+  var bench = Bench(seed), report = Report(all_orders)
   io.with_stdout(print => {
     print(report.heading())
     for order in all_orders {
       for _ in 0..order.bottles {
-        print(report.add(order.name, bench.fill(order.id, order.stock, order.tablets)))
+        print(report.add(order.name, bench.fill(settings, order.id, order.stock, order.tablets)))
       }
     }
 
