@@ -3,9 +3,10 @@ import cli
 import io
 import system
 import ./bench { Bench }
-import ./orders { Order, read_catalog, read_orders }
+import ./orders { Catalog, Order, read_catalog, read_orders }
 import ./report { Report }
 import ./settings { Settings }
+import ./settings_file { ProductSettings, read_settings }
 
 // Tries a tablet counter's settings on a simulated machine.
 data Options {
@@ -15,9 +16,14 @@ data Options {
 
 type Command =
   // fill the bottles, and print each one's count and doubts
-  | fill(tablets: cli.File, orders: cli.File, Settings)
+  | fill(tablets: cli.File, orders: cli.File, Settings, FillFiles)
+
+data FillFiles {
+  settings: cli.File?,  // give each product the settings in its row of this file
+}
 
 Options is cli.Cli { command as "COMMAND" }
+FillFiles is cli.Cli { settings as "--settings FILE" }
 
 data BadFile { name: Text, reason: Text }
 
@@ -30,13 +36,19 @@ fn parse_file<T: Owned, E: Shown>(file: cli.File, parse: fn(Str) -> T fails E) -
   parse(text) catch e { fail BadFile { name: file.text(), reason: "{e}" } }
 }
 
-fn load(tablets_file: cli.File, orders_file: cli.File) -> List<Order> {
+fn load(tablets_file: cli.File, orders_file: cli.File) -> (Catalog, List<Order>) {
   catalog = parse_file(tablets_file, text => read_catalog(text))
-  parse_file(orders_file, text => read_orders(text, catalog))
+  all_orders = parse_file(orders_file, text => read_orders(text, catalog))
+  (catalog, all_orders)
+}
+
+fn load_settings(file: cli.File?, catalog: Catalog, common: Settings) -> ProductSettings {
+  given = file else return ProductSettings { common }
+  parse_file(given, text => read_settings(text, catalog, common))
 }
 
 // Returns whether every bottle passed, and deserved to.
-fn fill_all(all_orders: [Order], settings: Settings, seed: Int) -> Bool {
+fn fill_all(all_orders: [Order], all_settings: ProductSettings, seed: Int) -> Bool {
   claim if succeeds {
     result
       == every Bench.fill returned outcome {
@@ -49,9 +61,12 @@ fn fill_all(all_orders: [Order], settings: Settings, seed: Int) -> Bool {
   }
 
   claim before Bench.new(first_seed) { first_seed == seed }
-  claim before Bench.fill(_, tried, id, stock, tablets) {
-    tried == settings and any order in all_orders {
-      order.id == id and order.stock == stock and order.tablets == tablets
+  claim before Bench.fill(_, settings, id, stock, tablets) {
+    any order in all_orders {
+      order.id == id
+        and order.stock == stock
+        and order.tablets == tablets
+        and settings == all_settings.for_product(order.name)
     }
   }
 
@@ -59,6 +74,7 @@ fn fill_all(all_orders: [Order], settings: Settings, seed: Int) -> Bool {
   io.with_stdout(print => {
     print(report.heading())
     for order in all_orders {
+      settings = all_settings.for_product(order.name)
       for _ in 0..order.bottles {
         print(report.add(order.name, bench.fill(settings, order.id, order.stock, order.tablets)))
       }
@@ -87,8 +103,15 @@ fn print_help(lines: [LogLine]) -> u8 {
 }
 
 fn main() -> u8 {
-  claim if load failed _ { result == 2 and fill_all never called }
-  claim after load returned all_orders { fill_all(all_orders) called }
+  claim if load failed _ or load_settings failed _ { result == 2 and fill_all never called }
+  claim after load returned (_, all_orders) {
+    fill_all(all_orders) called or load_settings failed _
+  }
+
+  claim before fill_all(_, all_settings, _) {
+    last load_settings returned loaded and identical(loaded, all_settings)
+  }
+
   claim fill_all.calls.size <= 1
   claim if result == 0 { fill_all returned true or print_help called }
   claim if fill_all returned true { result == 0 }
@@ -105,9 +128,13 @@ fn main() -> u8 {
     return report_error(2, "{e} (see --help)")
   }
 
-  :fill(tablets_file, orders_file, settings) = options.command
-  all_orders = load(tablets_file, orders_file) catch e { return report_error(2, "{e}") }
-  is_all_good = fill_all(all_orders, settings, options.seed) catch e {
+  :fill(tablets_file, orders_file, common, files) = options.command
+  (catalog, all_orders) = load(tablets_file, orders_file) catch e { return report_error(2, "{e}") }
+  all_settings = load_settings(files.settings, catalog, common) catch e {
+    return report_error(2, "{e}")
+  }
+
+  is_all_good = fill_all(all_orders, all_settings, options.seed) catch e {
     return report_lost_output(e)
   }
 

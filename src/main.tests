@@ -101,3 +101,69 @@ test "a mistake stops the run before any bottle is filled" with scenarios {
     expect run_command("fill t o --slow 90") == refusal("--slow is above --fast (see --help)")
   })
 }
+
+const pharmacy_csv = """
+  product,length_mm,width_mm,thickness_mm,spread_percent,touching_percent,broken_percent
+  aspirin 75,7,7,3,2,10,0.1
+  metformin 500,17.5,8,6,2,25,0.1
+  calcium chew,16,16,5,3,10,4
+  crumbs,9,9,4,2,10,60
+  """
+
+const mixed_orders = "metformin 500,56,2\naspirin 75,28,1\ncalcium chew,30,1\nmetformin 500,28,1"
+
+fn with_pharmacy_orders(rows: Str, scene: fn()) {
+  with_orders(rows, () => {
+    write_file("t", pharmacy_csv)
+    scene()
+  })
+}
+
+test "a handwritten settings file is completed from the command line" with scenarios {
+  with_pharmacy_orders(mixed_orders, () => {
+    write_file("s", "slow,product,fast\n,metformin 500,60\n30,aspirin 75,\n")
+    stdout = """
+      bottle  product         order   count  verdict  actual  broken    held   seconds  doubts
+           1  metformin 500      56      56  pass         56       0      15      14.5  none
+           2  metformin 500      56      56  pass         56       0       0       7.1  none
+           3  aspirin 75         28      28  pass         28       0      16       3.4  none
+           4  calcium chew       30      30  REVIEW       30       3      15      10.1  2 suspected fragments, 1 unclear shadow
+           5  metformin 500      28      28  pass         28       0      15      11.6  none
+
+      5 bottles in 46.7 s: 4 passed (0 wrongly), 1 for review
+
+      """
+    expect run_command("fill t o --settings s --fast 90 --slow 15 --slow-at 3")
+      == CommandResult { exit_code: 1, stdout }
+  })
+}
+
+test "each bottle goes as it would if its product's settings were on the command line" (
+  rows: List<(Bool, Few)>,
+  seed: u8,
+) with scenarios {
+  orders_text = rows
+    .map(((is_sound, bottles)) => { "{if is_sound { "sound" } else { "brittle" }},9,{bottles}\n" })
+    .join("")
+  with_orders(orders_text, () => {
+    write_file("s", "product,fast,slow,slow_at,tolerance\nbrittle,50,35,1,40\ncrushed,1,1,1,1")
+    command = "fill t o --seed {seed} --coast 100ms"
+    common = run_command(command).stdout.lines()
+    own = run_command("{command} --fast 50 --slow 35 --slow-at 1 --tolerance 40").stdout.lines()
+    mixed = run_command("{command} --settings s").stdout.lines()
+    expect mixed.size == common.size
+    for at, line in mixed[..mixed.size - 1] {
+      expect line == if line.contains("brittle") { own[at] } else { common[at] }
+    }
+  })
+}
+
+test "a mistake in the settings file is refused, even for a product that isn't ordered"
+    with scenarios {
+  with_pharmacy_orders(each(mixed_orders, "aspirin 75,28,1"), () => {
+    write_file("s", "product,fast\naspirin 75,90\nmetformin 500,25\n")
+    expect run_command("fill t o --settings s --slow 30")
+      == refusal(`"s": slow (30) is above fast (25), on line 3`)
+    expect run_command("fill t o --settings x") == refusal(`"x": no such file or folder`)
+  })
+}

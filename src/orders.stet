@@ -5,7 +5,7 @@ import ./firmware/calibration { ProductId }
 import ./machine { Millimeters }
 import ./sim/hopper { Percent, Spread, Stock }
 
-type Name = Text
+pub type Name = Text
   where not it.is_empty() and not it.chars.any(c => c.is_unsafe_to_print()),
     "can't be blank, or have control characters"
 
@@ -68,6 +68,11 @@ pub fn read_catalog(text: Str) -> Catalog {
   Catalog { products }
 }
 
+// Finds the product that's named on a line of another file.
+pub fn Catalog.look_up(self, name: Str, line: Int) -> (ProductId, Stock) {
+  @products.get(name) else fail Mistake { line, message: "no sizes were given for {name}" }
+}
+
 pub fn read_orders(text: Str, catalog: Catalog) -> List<Order> {
   // A calibration goes by the id, so two products must never share one.
   claim if succeeds {
@@ -77,14 +82,13 @@ pub fn read_orders(text: Str, catalog: Catalog) -> List<Order> {
   }
 
   read_rows<OrderRow>(text, ["bottles"]).map(((line, row)) => {
-    (id, stock) = catalog.products.get(row.product)
-      else fail Mistake { line, message: "no sizes were given for {row.product}" }
+    (id, stock) = catalog.look_up(row.product, line)
     Order { name: row.product, id, stock, tablets: row.tablets, bottles: row.bottles else 1 }
   })
 }
 
 // Returns each row with its line number.
-fn read_rows<Row: csv.Csv + Owned>(text: Str, optional: [Str]) -> List<(Int, Row)> {
+pub fn read_rows<Row: csv.Csv + Owned>(text: Str, optional: [Str]) -> List<(Int, Row)> {
   var reader = csv.named_reader(text, ','), rows = List<(Int, Row)>()
   reader.rename_columns(name => name.trim())
   if reader.names.is_empty() { fail Mistake { line: 1, message: "the header is missing" } }

@@ -1,0 +1,46 @@
+// The CSV file that gives products settings of their own.
+import csv
+import ./firmware/classifier { Tolerance }
+import ./orders { Catalog, Mistake, Name, read_rows }
+import ./settings { FeedLevel, Settings }
+
+data SettingsRow {
+  product: Name,
+  fast: FeedLevel?,
+  slow: FeedLevel?,
+  slow_at: Size?,
+  tolerance: Tolerance?,
+}
+
+SettingsRow is csv.Csv
+
+// `common` is the command line's, and serves each product that has none of its own.
+pub data ProductSettings { common: Settings, own: Map<Text, Settings> = Map() }
+
+pub fn ProductSettings.for_product(self, name: Str) -> Settings { @own.get(name) else @common }
+
+pub fn read_settings(text: Str, catalog: Catalog, common: Settings) -> ProductSettings {
+  rows = read_rows<SettingsRow>(text, ["fast", "slow", "slow_at", "tolerance"])
+  var own = Map<Text, Settings>()
+  for (line, row) in rows {
+    _ = catalog.look_up(row.product, line)
+    if own.has(row.product) {
+      fail Mistake { line, message: "{row.product} is listed twice" }
+    }
+
+    (fast, slow) = (row.fast else common.fast, row.slow else common.slow)
+    if slow > fast {
+      fail Mistake { line, message: "slow ({slow}) is above fast ({fast})" }
+    }
+
+    own[row.product] = Settings {
+      ..common,
+      fast,
+      slow,
+      slow_at: row.slow_at else common.slow_at,
+      tolerance: row.tolerance else common.tolerance,
+    }
+  }
+
+  ProductSettings { common, own }
+}
