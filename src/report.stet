@@ -3,16 +3,9 @@ import unicode
 import ./bench { Outcome }
 import ./firmware/bottle { Bottle, Doubt }
 import ./orders { Order }
+import ./totals { Totals }
 
-pub type Report {
-  name_width: Size,
-  number_width: Size,
-  bottles: Int = 0,
-  passed: Int = 0,
-  wrongly_passed: Int = 0,
-  micros: Int = 0,
-}
-  claim 0 <= @wrongly_passed <= @passed <= @bottles
+pub type Report { name_width: Size, number_width: Size, totals: Totals = Totals() }
 
 pub fn Report.new(orders: [Order]) -> Report {
   claim result.is_all_good()
@@ -49,14 +42,11 @@ pub fn Report.add(edit self, name: Str, outcome: Outcome) -> Text {
 
   claim outcome.bottle.passes() or result.contains("REVIEW")
 
-  @bottles += 1
-  @passed += Int(outcome.bottle.passes())
-  @wrongly_passed += Int(outcome.is_wrong_pass())
-  @micros += outcome.micros
+  @totals.add(outcome)
 
   warning = if outcome.is_wrong_pass() { " (WRONGLY PASSED)" } else { "" }
   [
-    @number("{@bottles}"),
+    @number("{@totals.bottles}"),
     unicode.pad_end(name, @name_width),
     @number("{outcome.bottle.ordered}"),
     @number("{outcome.bottle.count}"),
@@ -70,12 +60,14 @@ pub fn Report.add(edit self, name: Str, outcome: Outcome) -> Text {
 }
 
 pub fn Report.summary(self) -> Text {
-  "\n{@bottles.with_noun("bottle")} in {seconds(@micros)} s: "
-    + "{@passed.with_commas()} passed ({@wrongly_passed.with_commas()} wrongly), "
-    + "{(@bottles - @passed).with_commas()} for review\n"
+  "\n{@totals.bottles.with_noun("bottle")} in {seconds(@totals.micros)} s: "
+    + "{@totals.passed.with_commas()} passed ({@totals.wrongly_passed.with_commas()} wrongly), "
+    + "{@totals.for_review().with_commas()} for review\n"
 }
 
-pub fn Report.is_all_good(self) -> Bool { @passed == @bottles and @wrongly_passed == 0 }
+pub fn Report.is_all_good(self) -> Bool {
+  @totals.passed == @totals.bottles and @totals.wrongly_passed == 0
+}
 
 fn Report.number(self, text: Str) -> Text { text.pad_start(@number_width) }
 

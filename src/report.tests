@@ -22,7 +22,7 @@ test "a line for each bottle, and the totals" {
   for (count, fragments) in [(2, 0), (2, 1), (3, 0)] {
     truth = Truth { tablets: count, fragments, held: 4 }
     text += report.add("é", Outcome { bottle: counted(count), truth, micros: 1_200_000 })
-    expect report.is_all_good() == (report.bottles == 1)
+    expect report.is_all_good() == (report.totals.bottles == 1)
   }
 
   expect text + report.summary() == """
