@@ -1,0 +1,73 @@
+// Tries each combination of settings on each product, and chooses the cheapest that seems safe.
+import ./bench { Bench }
+import ./orders { Order }
+import ./search { CheckCount, ReviewTime, Search }
+import ./settings { Settings }
+import ./totals { Totals }
+
+pub type Rating = unsafe | nothing_passed | unchecked | failed_check | chosen
+
+// The cost is in microseconds.
+pub data Trial { settings: Settings, totals: Totals, cost: i128, rating: Rating }
+
+// One product's trials, in the order tried.
+pub data Tuning { name: Text, trials: List<Trial> }
+
+pub fn Tuning.choice(self) -> Settings? {
+  @trials.first_where(trial => trial.rating is :chosen)?.settings
+}
+
+// The products come in the order in which they're first ordered.
+pub fn tune(all_orders: [Order], search: Search, seed: Int) -> List<Tuning> {
+  combinations = search.combinations()
+  all_orders.group_by(order => order.name).map((name, rows) => {
+    var trials = combinations.map(settings => run_trial(rows, settings, seed, search.review_time))
+    choose(edit trials, rows, seed, search.check)
+    Tuning { name, trials }
+  })
+}
+
+fn run_trial(rows: [Order], settings: Settings, seed: Int, review_time: ReviewTime) -> Trial {
+  totals = fill_rows(rows, settings, seed)
+  cost = totals.micros + i128(totals.for_review()) * review_time.micros()
+  Trial { settings, totals, cost, rating: first_rating(totals) }
+}
+
+fn first_rating(totals: Totals) -> Rating {
+  if totals.wrongly_passed > 0 { return :unsafe }
+  if totals.passed == 0 { :nothing_passed } else { :unchecked }
+}
+
+// Checks the candidates, cheapest first, until one survives.
+fn choose(edit trials: List<Trial>, rows: [Order], seed: Int, check: CheckCount) {
+  candidates =
+    List.filled_by(trials.size, line => line).filter(line => trials[line].rating is :unchecked)
+  for line in candidates.sorted_by(line => (trials[line].cost, line)) {
+    if survives_check(rows, trials[line].settings, seed, check) {
+      trials[line].rating = :chosen
+      return
+    }
+
+    trials[line].rating = :failed_check
+  }
+}
+
+fn survives_check(rows: [Order], settings: Settings, seed: Int, check: CheckCount) -> Bool {
+  for offset in 1..=check {
+    if fill_rows(rows, settings, seed + offset).wrongly_passed > 0 { return false }
+  }
+
+  true
+}
+
+// Does what `fill` does, with no report. The bench is new, so one run can't affect the next.
+fn fill_rows(rows: [Order], settings: Settings, seed: Int) -> Totals {
+  var bench = Bench(seed), totals = Totals()
+  for order in rows {
+    for _ in 0..order.bottles {
+      totals.add(bench.fill(settings, order.id, order.stock, order.tablets))
+    }
+  }
+
+  totals
+}

@@ -1,0 +1,127 @@
+import cli
+import ./bench { Outcome }
+import ./orders { read_catalog, read_orders }
+
+const tablets_csv = """
+  product,length_mm,width_mm,thickness_mm,touching_percent,broken_percent
+  sound,7,7,3,0,0
+  sticky,9,7,3,60,1
+  brittle,7,7,3,30,10
+  crushed,7,7,3,0,100
+  """
+
+fn parse_orders(rows: Str) -> List<Order> {
+  read_orders("product,tablets,bottles\n{rows}", read_catalog(tablets_csv))
+}
+
+fn parse_search(line: Str) -> Search { cli.parse<Search>("tune", line.words().list()) }
+
+fn ratings(rows: Str, options: Str, seed: Int = 1) -> List<Rating> {
+  tune(parse_orders(rows), parse_search(options), seed)[0].trials.map(trial => trial.rating)
+}
+
+fn outcomes(rows: [Order], settings: Settings, seed: Int) -> List<Outcome> {
+  var bench = Bench(seed)
+  rows.flat_map(row => {
+    List.filled_by(row.bottles, _ => bench.fill(settings, row.id, row.stock, row.tablets))
+  })
+}
+
+// The plain version of one product's tuning, which checks every trial and sorts nothing. It returns
+// each trial's cost and rating.
+fn tune_plainly(rows: [Order], search: Search, seed: Int) -> List<(Int, Rating)> {
+  trials = search.combinations().map(settings => {
+    bottles = outcomes(rows, settings, seed)
+    cost = bottles.sum(one => Int(one.micros))
+      + bottles.count(one => not one.bottle.passes()) * search.review_time.micros()
+    repeats = List
+      .filled_by(search.check, n => seed + n + 1)
+      .flat_map(later_seed => outcomes(rows, settings, later_seed))
+    rating: Rating = if bottles.any(one => one.is_wrong_pass()) {
+      :unsafe
+    } else if bottles.all(one => not one.bottle.passes()) {
+      :nothing_passed
+    } else if repeats.any(one => one.is_wrong_pass()) {
+      :failed_check
+    } else {
+      :chosen
+    }
+
+    (cost, rating)
+  })
+
+  // The checks never get as far as a trial that's behind a survivor.
+  List.filled_by(trials.size, line => {
+    (cost, rating) = trials[line]
+    is_behind = trials[..line].any(other => other.1 is :chosen and other.0 <= cost)
+      or trials[line + 1..].any(other => other.1 is :chosen and other.0 < cost)
+    (cost, if is_behind and rating is :chosen | :failed_check { :unchecked } else { rating })
+  })
+}
+
+type Kind = sound | sticky | brittle | crushed
+type Few = Int where 1 <= it <= 4
+
+test "tuning matches the plain version" (
+  rows: List<(Kind, Few, Few)>,
+  review_time: ReviewTime,
+  check: Few,
+  seed: i32,
+) {
+  lines = rows.first_items(5).map(((kind, size, bottles)) => "{kind.name},{3 * size},{bottles}")
+  all_orders = parse_orders(lines.join("\n"))
+  search = Search {
+    ..parse_search("--fast 40,100 --slow-at 1 --tolerance 5,30,49"),
+    review_time,
+    check: check - 1,
+  }
+
+  var names = List<Text>()
+  for order in all_orders { names.push_unique(order.name) }
+  tunings = tune(all_orders, search, seed)
+  expect tunings.map(product => product.name) == names
+  for product in tunings {
+    expect product.trials.map(trial => trial.settings) == search.combinations()
+    expect product.trials.map(trial => (Int(trial.cost), trial.rating))
+      == tune_plainly(all_orders.filter(order => order.name == product.name), search, seed)
+  }
+}
+
+test "a tie goes to the earlier line" {
+  expect ratings("sound,9,2", "--slow-at 20,30,40") == [:chosen, :unchecked, :unchecked]
+}
+
+test "costs are compared to the microsecond" {
+  (rows, options) = ("sticky,20,10", "--fast 30,70 --check 0")
+  trials = tune(parse_orders(rows), parse_search(options), 1)[0].trials
+  (careful, hurried) = (trials[0].totals, trials[1].totals)
+  extra_reviews = hurried.for_review() - careful.for_review()
+  break_even = (careful.micros - hurried.micros).ceil_div(extra_reviews)
+  expect ratings(rows, "{options} --review-time {break_even}us") == [:chosen, :unchecked]
+  expect ratings(rows, "{options} --review-time {break_even - 1}us") == [:unchecked, :chosen]
+}
+
+test "a check covers just the next seeds, and a product whose checks all fail has no choice" {
+  rows = parse_orders("brittle,5,2")
+  is_fooled = List.filled_by(40, seed => {
+    outcomes(rows, Settings { tolerance: 49 }, seed).any(one => one.is_wrong_pass())
+  })
+
+  var failed_checks = 0
+  for seed in 0..30 {
+    for check in 0..5 {
+      product = tune(rows, parse_search("--tolerance 49 --check {check}"), seed)[0]
+      is_usable =
+        product.trials[0].totals.passed > 0 and not is_fooled[seed..=seed + check].has(true)
+      expect (product.choice() is not none) == is_usable
+      failed_checks += Int(product.trials[0].rating is :failed_check)
+    }
+  }
+
+  expect failed_checks > 10
+}
+
+test "a check can end on the largest seed" {
+  check = each(0, 1, 3)
+  expect ratings("sound,5,1", "--check {check}", Int.max_value() - check) == [:chosen]
+}
