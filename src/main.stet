@@ -1,22 +1,28 @@
 // tablet-counter fill TABLETS ORDERS [OPTIONS]
+// tablet-counter tune TABLETS ORDERS [OPTIONS]
 import cli
 import io
 import system
 import ./bench { Bench }
 import ./orders { Catalog, Order, read_catalog, read_orders }
 import ./report { Report }
+import ./search { Search }
 import ./settings { Settings }
 import ./settings_file { ProductSettings, read_settings }
+import ./tuning { Tuning, tune }
+import ./tuning_report
 
 // Tries a tablet counter's settings on a simulated machine.
 data Options {
   seed: Int = 1,  // the same seed and settings repeat a run exactly
   command: Command,
-}
+} where command.has_room_after(seed), "--seed plus --check is above the largest seed"
 
 type Command =
   // fill the bottles, and print each one's count and doubts
   | fill(tablets: cli.File, orders: cli.File, Settings, FillFiles)
+  // try every combination of the listed settings, and choose each product's best
+  | tune(tablets: cli.File, orders: cli.File, Search)
 
 data FillFiles {
   settings: cli.File?,  // give each product the settings in its row of this file
@@ -24,6 +30,13 @@ data FillFiles {
 
 Options is cli.Cli { command as "COMMAND" }
 FillFiles is cli.Cli { settings as "--settings FILE" }
+
+fn Command.has_room_after(self, seed: Int) -> Bool {
+  match self {
+    :fill(_, _, _, _) => true
+    :tune(_, _, search) => seed <= Int.max_value() - search.check
+  }
+}
 
 data BadFile { name: Text, reason: Text }
 
@@ -102,7 +115,13 @@ fn print_help(lines: [LogLine]) -> u8 {
   0
 }
 
-fn main() -> u8 {
+fn run_fill(
+  tablets_file: cli.File,
+  orders_file: cli.File,
+  settings_file: cli.File?,
+  common: Settings,
+  seed: Int,
+) -> u8 {
   claim if load failed _ or load_settings failed _ { result == 2 and fill_all never called }
   claim after load returned (_, all_orders) {
     fill_all(all_orders) called or load_settings failed _
@@ -113,10 +132,37 @@ fn main() -> u8 {
   }
 
   claim fill_all.calls.size <= 1
-  claim if result == 0 { fill_all returned true or print_help called }
+  claim if result == 0 { fill_all returned true }
   claim if fill_all returned true { result == 0 }
   claim if fill_all returned false { result == 1 }
   claim if fill_all failed _ { result == 3 }
+
+  (catalog, all_orders) = load(tablets_file, orders_file) catch e { return report_error(2, "{e}") }
+  all_settings = load_settings(settings_file, catalog, common) catch e {
+    return report_error(2, "{e}")
+  }
+
+  is_all_good = fill_all(all_orders, all_settings, seed) catch e { return report_lost_output(e) }
+
+  if is_all_good { 0 } else { 1 }
+}
+
+fn run_tune(tablets_file: cli.File, orders_file: cli.File, search: Search, seed: Int) -> u8 {
+  (_, all_orders) = load(tablets_file, orders_file) catch e { return report_error(2, "{e}") }
+  tunings = tune(all_orders, search, seed)
+  io.with_stdout(print => print(tuning_report.format(tunings))) catch e {
+    return report_lost_output(e)
+  }
+
+  if tunings.all(product => product.choice() is not none) { 0 } else { 1 }
+}
+
+fn main() -> u8 {
+  // The exit code is that of the one command that's run.
+  claim run_fill.calls.size + run_tune.calls.size <= 1
+  claim every run_fill returned exit_code { result == exit_code }
+  claim every run_tune returned exit_code { result == exit_code }
+  claim if result == 0 { run_fill called or run_tune called or print_help called }
 
   // All output goes where its loss is noticed, and any loss is reported.
   claim never uses Console except [io.with_stdout, cli.read]
@@ -128,15 +174,10 @@ fn main() -> u8 {
     return report_error(2, "{e} (see --help)")
   }
 
-  :fill(tablets_file, orders_file, common, files) = options.command
-  (catalog, all_orders) = load(tablets_file, orders_file) catch e { return report_error(2, "{e}") }
-  all_settings = load_settings(files.settings, catalog, common) catch e {
-    return report_error(2, "{e}")
+  match options.command {
+    :fill(tablets_file, orders_file, common, files) =>
+      run_fill(tablets_file, orders_file, files.settings, common, options.seed)
+    :tune(tablets_file, orders_file, search) =>
+      run_tune(tablets_file, orders_file, search, options.seed)
   }
-
-  is_all_good = fill_all(all_orders, all_settings, options.seed) catch e {
-    return report_lost_output(e)
-  }
-
-  if is_all_good { 0 } else { 1 }
 }

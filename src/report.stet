@@ -71,7 +71,7 @@ pub fn Report.is_all_good(self) -> Bool {
 
 fn Report.number(self, text: Str) -> Text { text.pad_start(@number_width) }
 
-fn seconds(micros: Int) -> Text { (F64(micros) / 1e6).to_fixed(1) }
+pub fn seconds(micros: i128) -> Text { (F64(micros) / 1e6).to_fixed(1) }
 
 table noun(doubt: Doubt) -> Str {
   :fragment       => "suspected fragment"

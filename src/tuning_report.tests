@@ -1,0 +1,23 @@
+import ./settings { Settings }
+import ./totals { Totals }
+
+fn with_one_trial(name: Str, slow_at: Size, cost: i128, rating: Rating) -> Tuning {
+  Tuning {
+    name,
+    trials: [Trial { settings: Settings { slow_at }, totals: Totals(), cost, rating }],
+  }
+}
+
+test "a column is as wide on the screen as its widest cell, whichever product has that" {
+  expect format([
+    with_one_trial("é", 100_000_000, 49_999, :chosen),
+    with_one_trial("葛根湯の錠", 0, 12_345_660_000, :nothing_passed),
+  ]) == """
+    product     fast  slow    slow-at  tolerance  passed  wrong  review  seconds     cost  result
+    é             80    20  100000000         12       0      0       0      0.0      0.0  chosen
+    葛根湯の錠    80    20          0         12       0      0       0      0.0  12345.7  nothing passed
+
+    2 products: 1 tuned, 1 with no choice
+
+    """
+}
