@@ -9,7 +9,7 @@ import ./report { Report }
 import ./search { Search }
 import ./settings { Settings }
 import ./settings_file { ProductSettings, read_settings }
-import ./tuning { Tuning, tune }
+import ./tuning { Tuning, choices, tune }
 import ./tuning_report
 
 // Tries a tablet counter's settings on a simulated machine.
@@ -22,19 +22,24 @@ type Command =
   // fill the bottles, and print each one's count and doubts
   | fill(tablets: cli.File, orders: cli.File, Settings, FillFiles)
   // try every combination of the listed settings, and choose each product's best
-  | tune(tablets: cli.File, orders: cli.File, Search)
+  | tune(tablets: cli.File, orders: cli.File, Search, TuneFiles)
 
 data FillFiles {
   settings: cli.File?,  // give each product the settings in its row of this file
 }
 
+data TuneFiles {
+  save: cli.File?,  // also write the choices to this file, for fill --settings
+}
+
 Options is cli.Cli { command as "COMMAND" }
 FillFiles is cli.Cli { settings as "--settings FILE" }
+TuneFiles is cli.Cli { save as "--save FILE" }
 
 fn Command.has_room_after(self, seed: Int) -> Bool {
   match self {
     :fill(_, _, _, _) => true
-    :tune(_, _, search) => seed <= Int.max_value() - search.check
+    :tune(_, _, search, _) => seed <= Int.max_value() - search.check
   }
 }
 
@@ -118,7 +123,7 @@ fn print_help(lines: [LogLine]) -> u8 {
 fn run_fill(
   tablets_file: cli.File,
   orders_file: cli.File,
-  settings_file: cli.File?,
+  settings_csv: cli.File?,
   common: Settings,
   seed: Int,
 ) -> u8 {
@@ -138,7 +143,7 @@ fn run_fill(
   claim if fill_all failed _ { result == 3 }
 
   (catalog, all_orders) = load(tablets_file, orders_file) catch e { return report_error(2, "{e}") }
-  all_settings = load_settings(settings_file, catalog, common) catch e {
+  all_settings = load_settings(settings_csv, catalog, common) catch e {
     return report_error(2, "{e}")
   }
 
@@ -147,14 +152,30 @@ fn run_fill(
   if is_all_good { 0 } else { 1 }
 }
 
-fn run_tune(tablets_file: cli.File, orders_file: cli.File, search: Search, seed: Int) -> u8 {
+fn run_tune(
+  tablets_file: cli.File,
+  orders_file: cli.File,
+  save_path: Path?,
+  search: Search,
+  seed: Int,
+) -> u8 {
   (_, all_orders) = load(tablets_file, orders_file) catch e { return report_error(2, "{e}") }
   tunings = tune(all_orders, search, seed)
+  var exit_code: u8 = if tunings.all(product => product.choice() is not none) { 0 } else { 1 }
+
+  // Tuning can take long, so losing one output doesn't cost the other. The file comes first, since
+  // a closed pipe ends the command.
+  if save_path is some(path) {
+    io.save(path, settings_file.format(choices(tunings))) catch e {
+      exit_code = report_lost_output(e)
+    }
+  }
+
   io.with_stdout(print => print(tuning_report.format(tunings))) catch e {
     return report_lost_output(e)
   }
 
-  if tunings.all(product => product.choice() is not none) { 0 } else { 1 }
+  exit_code
 }
 
 fn main() -> u8 {
@@ -167,7 +188,7 @@ fn main() -> u8 {
   // All output goes where its loss is noticed, and any loss is reported.
   claim never uses Console except [io.with_stdout, cli.read]
   claim before cli.read(prints_help: prints) { not prints }
-  claim (result == 3) == (io.with_stdout failed _)
+  claim (result == 3) == (io.with_stdout failed _ or io.save failed _)
 
   options = cli.read<Options>("tablet-counter", prints_help: false) catch e {
     if e.reason is :help { return print_help(e.help) }
@@ -177,7 +198,7 @@ fn main() -> u8 {
   match options.command {
     :fill(tablets_file, orders_file, common, files) =>
       run_fill(tablets_file, orders_file, files.settings, common, options.seed)
-    :tune(tablets_file, orders_file, search) =>
-      run_tune(tablets_file, orders_file, search, options.seed)
+    :tune(tablets_file, orders_file, search, files) =>
+      run_tune(tablets_file, orders_file, files.save?.path(), search, options.seed)
   }
 }

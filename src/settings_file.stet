@@ -44,3 +44,20 @@ pub fn read_settings(text: Str, catalog: Catalog, common: Settings) -> ProductSe
 
   ProductSettings { common, own }
 }
+
+// The file is for `read_settings`, so names aren't altered to suit a spreadsheet.
+pub fn format(choices: [(Text, Settings)]) -> Text {
+  var writer = csv.Writer.for_programs(',', line_ending: :lf)
+  writer.write_header<SettingsRow>()
+  for (name, chosen) in choices {
+    writer.write_row([
+      name,
+      "{chosen.fast}",
+      "{chosen.slow}",
+      "{chosen.slow_at}",
+      "{chosen.tolerance}",
+    ])
+  }
+
+  writer.take_text()
+}

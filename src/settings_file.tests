@@ -65,3 +65,35 @@ test "slow can't end up above fast, wherever each comes from" {
   expect refusal("product,fast,slow\na,,71") == "slow (71) is above fast (70), on line 2"
   expect refusal("product,fast,slow\na,40,41") == "slow (41) is above fast (40), on line 2"
 }
+
+test "each product reads back the settings that were written for it" (
+  drawn: List<(Name, Settings)>,
+) {
+  var sizes = csv.Writer.for_programs(','), written = Map<Text, Settings>()
+  sizes.write_row(["product", "length_mm", "width_mm", "thickness_mm"])
+  for (spelling, one) in drawn {
+    // Every name has been read from a file, and so has lost its surrounding spaces.
+    name = spelling.trim()
+    if name.is_empty() or written.has(name) { continue }
+    sizes.write_row([name, "7", "7", "3"])
+    written[name] = Settings {
+      ..common,
+      fast: one.fast,
+      slow: one.slow,
+      slow_at: one.slow_at,
+      tolerance: one.tolerance,
+    }
+  }
+
+  text = format(written.map((name, one) => (name, one)))
+  expect read_settings(text, read_catalog(sizes.take_text()), common).own == written
+}
+
+test "a name is quoted if it has to be, and otherwise written as it is" {
+  expect format([(`a, "b"`, common), ("=1", common)]) == """
+    product,fast,slow,slow_at,tolerance
+    "a, ""b\"\"\",70,30,9,15
+    =1,70,30,9,15
+
+    """
+}

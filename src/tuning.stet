@@ -17,6 +17,11 @@ pub fn Tuning.choice(self) -> Settings? {
   @trials.first_where(trial => trial.rating is :chosen)?.settings
 }
 
+// Each product that has a choice, with that choice.
+pub fn choices(tunings: [Tuning]) -> List<(Text, Settings)> {
+  tunings.filter_map(product => (product.name, try product.choice()))
+}
+
 // The products come in the order in which they're first ordered.
 pub fn tune(all_orders: [Order], search: Search, seed: Int) -> List<Tuning> {
   combinations = search.combinations()

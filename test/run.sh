@@ -56,3 +56,26 @@ expect_text out --slow-at
 
 expect_exit 3 to_full_disk "$PROGRAM" fill --help
 expect_text err 'tablet-counter: the output is incomplete'
+
+# Every pair of drives is tried, and the choice fills what it was tuned on.
+drives=$(seq -s , 1 100)
+expect_exit 0 "$PROGRAM" tune tablets.csv one.csv --fast "$drives" --slow "$drives" \
+  --slow-at 2,6 --tolerance 8,12 --check 1000 --review-time 1h --save best.csv
+[ "$(grep -c '^aspirin ' out)" = 20200 ] || { echo "a trial's line is missing"; exit 1; }
+expect_text out '1 product: 1 tuned, 0 with no choice'
+expect_exit 0 "$PROGRAM" fill tablets.csv one.csv --settings best.csv
+
+# The choices are saved even if the table is lost.
+rm best.csv
+expect_exit 3 to_full_disk "$PROGRAM" tune tablets.csv one.csv --save best.csv
+expect_text err 'tablet-counter: the output is incomplete'
+expect_text best.csv aspirin,80,20,6,12
+
+# This table has 1.6 MB, which is more than a pipe holds.
+rm best.csv
+expect_exit 141 to_head "$PROGRAM" tune tablets.csv one.csv --fast "$drives" --slow "$drives" \
+  --slow-at 2,6 --tolerance 8,12 --save best.csv
+expect_text best.csv aspirin,
+
+expect_exit 3 "$PROGRAM" tune tablets.csv one.csv --save /dev/full
+expect_text err 'tablet-counter: the output is incomplete'
