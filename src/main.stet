@@ -61,6 +61,15 @@ fn load(tablets_file: cli.File, orders_file: cli.File) -> (Catalog, List<Order>)
 }
 
 fn load_settings(file: cli.File?, catalog: Catalog, common: Settings) -> ProductSettings {
+  claim if file is none {
+    succeeds and result.common == common and result.own.is_empty()
+  }
+
+  claim before read_settings(_, _, fallback) { fallback == common }
+  claim if file is not none and succeeds {
+    last read_settings returned found and identical(found, result)
+  }
+
   given = file else return ProductSettings { common }
   parse_file(given, text => read_settings(text, catalog, common))
 }
@@ -136,6 +145,10 @@ fn run_fill(
     last load_settings returned loaded and identical(loaded, all_settings)
   }
 
+  claim before load_settings(file, _, fallback) {
+    identical(file, settings_csv) and fallback == common
+  }
+
   claim fill_all.calls.size <= 1
   claim if result == 0 { fill_all returned true }
   claim if fill_all returned true { result == 0 }
@@ -159,6 +172,31 @@ fn run_tune(
   search: Search,
   seed: Int,
 ) -> u8 {
+  proved require seed + search.check <= Int.max_value()
+
+  claim if load failed _ { result == 2 and tune never called and io.save never called }
+  claim before tune(tuned_orders, tried, first_seed) {
+    last load returned (_, loaded)
+      and tuned_orders == loaded
+      and tried == search
+      and first_seed == seed
+  }
+
+  // What's saved is the choices, and nothing else.
+  claim before settings_file.format(saved) { last tune returned found and saved == choices(found) }
+  claim before io.save(_, contents) {
+    last settings_file.format returned text and contents == text.bytes
+  }
+
+  claim after load returned _ { tune called }
+  claim if save_path is not none {
+    after tune returned _ { io.save called }
+  }
+
+  claim every tune returned found {
+    result == 3 or result == if found.any(product => product.choice() is none) { 1 } else { 0 }
+  }
+
   (_, all_orders) = load(tablets_file, orders_file) catch e { return report_error(2, "{e}") }
   tunings = tune(all_orders, search, seed)
   var exit_code: u8 = if tunings.all(product => product.choice() is not none) { 0 } else { 1 }
@@ -186,6 +224,7 @@ fn main() -> u8 {
   claim if result == 0 { run_fill called or run_tune called or print_help called }
 
   // All output goes where its loss is noticed, and any loss is reported.
+  claim never uses files except [files.read, io.save]
   claim never uses Console except [io.with_stdout, cli.read]
   claim before cli.read(prints_help: prints) { not prints }
   claim (result == 3) == (io.with_stdout failed _ or io.save failed _)

@@ -19,7 +19,26 @@ pub data ProductSettings { common: Settings, own: Map<Text, Settings> = Map() }
 
 pub fn ProductSettings.for_product(self, name: Str) -> Settings { @own.get(name) else @common }
 
+// Whether `used` has each value that the row gives, and the command line's for all the rest.
+spec fn SettingsRow.gives(self, used: Settings, common: Settings) -> Bool {
+  used.fast == (@fast else common.fast)
+    and used.slow == (@slow else common.slow)
+    and used.slow_at == (@slow_at else common.slow_at)
+    and used.tolerance == (@tolerance else common.tolerance)
+    and (used.samples, used.queue, used.poll) == (common.samples, common.queue, common.poll)
+    and (used.gate_delay, used.coast) == (common.gate_delay, common.coast)
+}
+
 pub fn read_settings(text: Str, catalog: Catalog, common: Settings) -> ProductSettings {
+  // A product gets its own row, or else the command line's settings, and never another's row.
+  claim if succeeds {
+    last read_rows<SettingsRow> returned listed
+      and every (_, row) in listed { row.gives(result.for_product(row.product), common) }
+      and every name: Text {
+        result.for_product(name) == common or any (_, row) in listed { row.product == name }
+      }
+  }
+
   rows = read_rows<SettingsRow>(text, ["fast", "slow", "slow_at", "tolerance"])
   var own = Map<Text, Settings>()
   for (line, row) in rows {

@@ -19,11 +19,33 @@ pub fn Tuning.choice(self) -> Settings? {
 
 // Each product that has a choice, with that choice.
 pub fn choices(tunings: [Tuning]) -> List<(Text, Settings)> {
+  claim every (name, settings) in result {
+    any product in tunings { product.name == name and product.choice() == settings }
+  }
+
   tunings.filter_map(product => (product.name, try product.choice()))
 }
 
 // The products come in the order in which they're first ordered.
 pub fn tune(all_orders: [Order], search: Search, seed: Int) -> List<Tuning> {
+  proved require seed + search.check <= Int.max_value()
+
+  // A trial's figures depend on nothing but its product's rows, its settings and the seed.
+  claim every product in result {
+    rows = all_orders.filter(order => order.name == product.name)
+    every trial in product.trials { trial.totals == fill_rows(rows, trial.settings, seed) }
+  }
+
+  // A choice passed some bottle, and none wrongly on the trial's seed or any of the check's.
+  claim every product in result {
+    rows = all_orders.filter(order => order.name == product.name)
+    if product.choice() is some(settings) {
+      fill_rows(rows, settings, seed).passed > 0 and every offset in 0..=search.check {
+        fill_rows(rows, settings, seed + offset).wrongly_passed == 0
+      }
+    }
+  }
+
   combinations = search.combinations()
   all_orders.group_by(order => order.name).map((name, rows) => {
     var trials = combinations.map(settings => run_trial(rows, settings, seed, search.review_time))
@@ -45,6 +67,30 @@ fn first_rating(totals: Totals) -> Rating {
 
 // Checks the candidates, cheapest first, until one survives.
 fn choose(edit trials: List<Trial>, rows: [Order], seed: Int, check: CheckCount) {
+  proved require seed + check <= Int.max_value()
+
+  // Only a candidate's rating changes, and only to the result of its check.
+  claim trials.size == old trials.size
+  claim every line, trial in trials {
+    earlier = (old trials)[line]
+    trial == earlier
+      or (earlier.rating is :unchecked
+        and trial == Trial { ..earlier, rating: trial.rating }
+        and trial.rating
+          == if survives_check(rows, trial.settings, seed, check) {
+            Rating.chosen
+          } else {
+            Rating.failed_check
+          })
+  }
+
+  // A candidate is left unchecked only if a cheaper one, or an earlier one as cheap, is chosen.
+  claim every line, trial in trials {
+    trial.rating is not :unchecked or any other_line, other in trials {
+      other.rating is :chosen and (other.cost, other_line) < (trial.cost, line)
+    }
+  }
+
   candidates =
     List.filled_by(trials.size, line => line).filter(line => trials[line].rating is :unchecked)
   for line in candidates.sorted_by(line => (trials[line].cost, line)) {
@@ -58,6 +104,11 @@ fn choose(edit trials: List<Trial>, rows: [Order], seed: Int, check: CheckCount)
 }
 
 fn survives_check(rows: [Order], settings: Settings, seed: Int, check: CheckCount) -> Bool {
+  proved require seed + check <= Int.max_value()
+
+  claim result
+    == every offset in 1..=check { fill_rows(rows, settings, seed + offset).wrongly_passed == 0 }
+
   for offset in 1..=check {
     if fill_rows(rows, settings, seed + offset).wrongly_passed > 0 { return false }
   }
@@ -67,6 +118,16 @@ fn survives_check(rows: [Order], settings: Settings, seed: Int, check: CheckCoun
 
 // Does what `fill` does, with no report. The bench is new, so one run can't affect the next.
 fn fill_rows(rows: [Order], settings: Settings, seed: Int) -> Totals {
+  claim (result.wrongly_passed == 0)
+    == every Bench.fill returned outcome { not outcome.is_wrong_pass() }
+  claim Bench.fill.calls.size == rows.sum(order => order.bottles)
+  claim before Bench.new(first_seed) { first_seed == seed }
+  claim before Bench.fill(_, tried, id, stock, tablets) {
+    tried == settings and any order in rows {
+      order.id == id and order.stock == stock and order.tablets == tablets
+    }
+  }
+
   var bench = Bench(seed), totals = Totals()
   for order in rows {
     for _ in 0..order.bottles {
