@@ -46,6 +46,20 @@ pub fn tune(all_orders: [Order], search: Search, seed: Int) -> List<Tuning> {
     }
   }
 
+  // If any trial deserves to be chosen, one is, and that's no dearer, nor later if it's as cheap.
+  claim every product in result {
+    rows = all_orders.filter(order => order.name == product.name)
+    every line, trial in product.trials {
+      if trial.totals.passed > 0
+          and trial.totals.wrongly_passed == 0
+          and survives_check(rows, trial.settings, seed, search.check) {
+        any best_line, best in product.trials {
+          product.choice() == best.settings and (best.cost, best_line) <= (trial.cost, line)
+        }
+      }
+    }
+  }
+
   combinations = search.combinations()
   all_orders.group_by(order => order.name).map((name, rows) => {
     var trials = combinations.map(settings => run_trial(rows, settings, seed, search.review_time))
@@ -88,6 +102,15 @@ fn choose(edit trials: List<Trial>, rows: [Order], seed: Int, check: CheckCount)
   claim every line, trial in trials {
     trial.rating is not :unchecked or any other_line, other in trials {
       other.rating is :chosen and (other.cost, other_line) < (trial.cost, line)
+    }
+  }
+
+  // At most one is chosen.
+  claim if every trial in old trials { trial.rating is not :chosen } {
+    every line, trial in trials {
+      every other_line, other in trials {
+        if trial.rating is :chosen and other.rating is :chosen { line == other_line }
+      }
     }
   }
 
