@@ -35,7 +35,6 @@ None.
 
 ### Tuning
 - Each list is sorted and loses its repeats. Products are tried in the order in which they're first ordered. Fast varies slowest, then slow, slow-at and tolerance, and combinations with slow above fast are skipped.
-- A trial costs its machine time, plus `--review-time` for each bottle sent for review. Trials that passed some bottle, and none wrongly, are checked cheapest first on the next `--check` seeds. The first with no wrong pass there is chosen.
 - Costs are compared unrounded, and a tie goes to the earlier line. Checks add nothing to the printed figures.
 - `tune` refuses a list with an empty or out-of-range item, lists that leave no combination, and a check that would exceed the largest seed, even if nothing is ordered.
 - The table's columns are as wide as their widest cell or heading. No number has commas, in the table or in the line below it.
@@ -43,6 +42,6 @@ None.
 - The table is printed even if the save fails, and the file is saved even if the table is lost. Either gives 3.
 
 ### Filling with a settings file
-- A product uses its row's values, for learning too. An empty cell, an absent column or an absent product takes the command line's value.
+- A product uses its row's values for learning too.
 - Every row is checked, even for a product that isn't ordered. It's refused if a value is outside its option's limits, its product has no sizes, or its slow ends up above its fast.
 - The command line's own `--slow` still can't be above its `--fast`, even if the file replaces them for every product.
