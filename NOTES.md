@@ -1,7 +1,7 @@
 # Notes
 
 ## Open questions
-None.
+- Should two products with exactly the same length, width and thickness share a calibration? The ticket "Don't learn the same tablets over again" skips learning for tablets of a size that has been learned. But SPEC.md says that calibration from one product is never used for another (rule 4), and the ticket doesn't lift that. So for now they don't share: each is learned once, and then remembered. Sharing would save one learning for each such product in a run, and needs the owner to change that sentence of SPEC.md.
 
 ## Rules that must always hold
 1. A bottle passes only when its count equals the order and no shadow was doubtful.
@@ -17,10 +17,14 @@ None.
 11. Settings that wrongly passed one of a product's bottles, in its trial or check, are never chosen or saved for it.
 12. Each trial's figures are those that `fill` gives on just that product's orders, whatever else is tried.
 13. No bottle is filled on another product's settings.
+14. A failed or unfinished calibration is never used for any bottle.
+15. A run that orders only one product prints exactly what it did when the counter kept just one calibration.
 
 ## Other rules
-- The counter keeps one calibration, so it learns again at every change of product, even back to an earlier one. Names that differ in any way but surrounding spaces are different products.
-- Learning takes the median shadow. It fails unless two thirds of the samples match that, and its duration is within 15% of what the product's length predicts. The bottle then goes for review empty, and the next one tries again.
+- Each product's calibration is remembered until the run ends, however many there are, and even if the bottle that learned it goes for review. That product's later bottles skip learning, whatever came in between. Each of `tune`'s trials, and each seed of a check, is a run of its own.
+- Names that differ in any way but surrounding spaces are different products, and are learned separately, whatever their sizes.
+- A calibration that fails, or that an overflow cuts short, leaves nothing to remember, and the others stay. An overflow doesn't cut it short if all the samples were queued before the first edge was lost.
+- Learning takes the median shadow. It fails unless two thirds of the samples match that, and its duration is within 15% of what the product's length predicts. The bottle then goes for review empty, and that product's next one tries again.
 - An overflow stops the feed, so that bottle is usually short. After a doubtful shadow, filling goes on.
 - A garbled edge or an overflow sends the bottle for review even if it comes during learning.
 - The tolerance is a share of one tablet, however many are touching. A shadow with the area of four or more is always unclear.
