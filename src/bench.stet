@@ -21,7 +21,9 @@ pub fn Outcome.is_wrong_pass(self) -> Bool {
   @bottle.passes() and (@truth.tablets != @bottle.ordered or @truth.fragments > 0)
 }
 
-pub type Bench { seed: Int, filled: Int = 0, calibration: Calibration? = none }
+// One run. Calibrations go by product and not by size, since two products may be the same size.
+pub type Bench { seed: Int, filled: Int = 0, calibrations: Map<Product, Calibration> = Map() }
+  claim every product, known in @calibrations { known.product == product }
 
 pub fn Bench.new(seed: Int) -> Bench { Bench { seed } }
 
@@ -36,7 +38,6 @@ pub fn Bench.fill(
 
   // The counter is told the true product, so it drops any other product's calibration.
   claim before Counter.new(_, product, _, _) { product.id == id and product.length == stock.length }
-  claim if @calibration is some(known) { known.product.id == id }
 
   // What's tried is the given stock on the given settings.
   claim before Counter.new(tried, _, _, _) { tried == settings }
@@ -51,7 +52,8 @@ pub fn Bench.fill(
   // Each bottle has its own random numbers, so a change in one doesn't reshuffle the rest.
   rng = random.stream(@seed, @filled)
   var rig = Rig(stock, rng, settings.coast.micros(), settings.gate_delay.micros())
-  var counter = Counter(settings, Product { id, length: stock.length }, ordered, @calibration)
+  product = Product { id, length: stock.length }
+  var counter = Counter(settings, product, ordered, @calibrations.get(product))
   var now: Time = 0
   loop {
     rig.run_until(now, edge => counter.on_edge(edge))
@@ -62,7 +64,7 @@ pub fn Bench.fill(
         panic("the firmware finished while pieces were still moving")
       }
 
-      @calibration = counter.calibration
+      if counter.calibration is some(known) { @calibrations[product] = known }
       @filled += 1
       return Outcome { bottle, truth: rig.truth, micros: now }
     }

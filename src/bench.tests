@@ -110,7 +110,7 @@ test "the pieces that were learned from never reach the bottle" (
 ) {
   var bench = Bench(seed)
   truth = bench.fill(settings, ProductId(0), stock, 1).truth
-  if bench.calibration is none {
+  if bench.calibrations.is_empty() {
     expect truth.tablets + truth.fragments == 0
   } else {
     expect truth.held >= settings.samples
@@ -149,10 +149,11 @@ test "a slow gate overfills, and the count says so" {
 }
 
 // By aspirin's calibration, each caplet would count as two touching tablets, with no doubt at all.
-test "each change of product learns again" {
+test "each product is learned just once, even if another is the same size" {
   var bench = Bench(1)
-  for (id, learns) in [(0, true), (0, false), (1, true), (1, false), (0, true)] {
-    outcome = bench.fill(Settings {}, ProductId(id), [aspirin, caplet][id], 28)
+  stocks = [aspirin, each(caplet, aspirin)]
+  for (id, learns) in [(0, true), (0, false), (1, true), (1, false), (0, false), (1, false)] {
+    outcome = bench.fill(Settings {}, ProductId(id), stocks[id], 28)
     expect (outcome.truth.held >= 15) == learns
     expect outcome.bottle.passes() and outcome.truth.tablets == 28
   }

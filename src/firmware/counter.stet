@@ -135,7 +135,7 @@ spec fn Counter.lets_pieces_settle(self, earlier: Phase, now: Int) -> Bool {
       and until >= now + @settings.coast.micros() + chute_clearing_time)
 }
 
-// `previous` is the last bottle's calibration, which is dropped unless it's for the same product.
+// `previous` is an earlier bottle's calibration, which is dropped unless it's for the same product.
 pub fn Counter.new(
   settings: Settings,
   product: Product,
