@@ -12,17 +12,25 @@ fn fill_many(settings: Settings, stock: Stock) -> List<Outcome> {
 
 fn passes(outcomes: [Outcome]) -> Int { outcomes.count(outcome => outcome.bottle.passes()) }
 
-// The plain version of `Bench.fill`, which makes every pass of the main loop.
-fn fill_plainly(settings: Settings, seed: Int, stock: Stock, ordered: OrderSize) -> Outcome {
-  var rig = Rig(stock, random.new(seed), settings.coast.micros(), settings.gate_delay.micros())
-  var counter = Counter(settings, Product { id: ProductId(0), length: stock.length }, ordered, none)
+// The plain version of `Bench.fill`, which makes every pass of the main loop. It's given the
+// calibration to start with, and returns the one that the counter ends with.
+fn fill_plainly(
+  settings: Settings,
+  take rng: random.Rng,
+  id: ProductId,
+  stock: Stock,
+  ordered: OrderSize,
+  known: Calibration?,
+) -> (Outcome, Calibration?) {
+  var rig = Rig(stock, rng, settings.coast.micros(), settings.gate_delay.micros())
+  var counter = Counter(settings, Product { id, length: stock.length }, ordered, known)
   var now = 0
   loop {
     rig.run_until(now, edge => counter.on_edge(edge))
     counter.poll(now)
     rig.write(counter.outputs())
     if counter.finished_bottle() is some(bottle) {
-      return Outcome { bottle, truth: rig.truth, micros: now }
+      return (Outcome { bottle, truth: rig.truth, micros: now }, counter.calibration)
     }
 
     now += settings.poll.micros()
@@ -51,7 +59,8 @@ test "skipping idle passes changes nothing" {
   stock = Stock { ..aspirin, broken: each(5, 40) }
   seed = each(0..3)
   var bench = Bench(seed)
-  expect bench.fill(settings, ProductId(0), stock, 20) == fill_plainly(settings, seed, stock, 20)
+  (expected, _) = fill_plainly(settings, random.new(seed), ProductId(0), stock, 20, none)
+  expect bench.fill(settings, ProductId(0), stock, 20) == expected
 }
 
 // Very uneven tablets can fool a loose tolerance just as fragments can, so these are even.
@@ -156,5 +165,46 @@ test "each product is learned just once, even if another is the same size" {
     outcome = bench.fill(Settings {}, ProductId(id), stocks[id], 28)
     expect (outcome.truth.held >= 15) == learns
     expect outcome.bottle.passes() and outcome.truth.tablets == 28
+  }
+}
+
+// The first two are the same size, and the last often fails to be learned.
+const shelf = [aspirin, aspirin, caplet, Stock { ..aspirin, width: 8, broken: 30 }]
+
+// The second of these often overflows, while learning or after.
+const main_loops = [Settings { poll: 5ms }, Settings { poll: 150ms, queue: 7, samples: 4 }]
+
+type ShelfPlace = Int where 0 <= it < shelf.size
+
+// A failed calibration, or a later overflow, mustn't disturb what's remembered.
+test "each bottle starts with the first calibration that its own product finished" (
+  bottles: List<(ShelfPlace, SmallOrder)>,
+  seed: Int,
+) {
+  settings = each(main_loops)
+  var bench = Bench(seed), finished = List<(ShelfPlace, Calibration)>()
+  for number, (place, ordered) in bottles {
+    (id, stock) = (ProductId(place), shelf[place])
+    known = finished.first_where(entry => entry.0 == place)?.1
+    (expected, ended_with) =
+      fill_plainly(settings, random.stream(seed, number), id, stock, ordered, known)
+    expect bench.fill(settings, id, stock, ordered) == expected
+    if ended_with is some(learned) { finished.push((place, learned)) }
+  }
+}
+
+test "with one product, each bottle starts with the calibration of the one before" (
+  place: ShelfPlace,
+  orders: List<SmallOrder>,
+  seed: Int,
+) {
+  settings = each(main_loops)
+  (id, stock) = (ProductId(place), shelf[place])
+  var bench = Bench(seed), previous: Calibration? = none
+  for number, ordered in orders {
+    (expected, ended_with) =
+      fill_plainly(settings, random.stream(seed, number), id, stock, ordered, previous)
+    expect bench.fill(settings, id, stock, ordered) == expected
+    previous = ended_with
   }
 }

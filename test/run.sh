@@ -33,6 +33,13 @@ printf 'product,tablets\naspirin,5000000\n' > huge.csv
 expect_exit 0 "$PROGRAM" fill tablets.csv huge.csv
 expect_text out '5000000  5000000  pass     5000000'
 
+# Each of 100,000 products comes twice, with all the others in between, and is learned just once.
+{ head -n 1 tablets.csv; seq -f 'p%.0f,7,7,3,0,0' 100000; } > shelf.csv
+{ echo product,tablets; seq -f 'p%.0f,1' 100000; seq -f 'p%.0f,1' 100000; } > twice.csv
+expect_exit 0 "$PROGRAM" fill shelf.csv twice.csv
+as_expected=$(awk '$5 == "pass" && ($8 >= 15) == ($1 <= 100000)' out | wc -l)
+[ "$as_expected" -eq 200000 ] || { echo "a product wasn't learned exactly once"; exit 1; }
+
 expect_exit 2 "$PROGRAM" fill tablets.csv missing.csv
 expect_text err 'no such file or folder'
 

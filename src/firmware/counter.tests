@@ -115,6 +115,18 @@ test "an overflow while learning stops the feed for good, though good samples fo
   expect hand.drive() == 0 and finished.count == 0 and finished.times(:queue_overflow) == 1
 }
 
+test "an overflow leaves a calibration only if every sample was queued before it" {
+  var hand = Hand { counter: Counter(quick, aspirin, 5, none) }
+  already_read = each(0..3)
+  for _ in 0..already_read { hand.drop(:single) }
+
+  // The queue has room for the first of these, and the second is lost.
+  hand.interrupt(:single)
+  for _ in 0..4 { hand.drop(:single) }
+  expect hand.finish().times(:queue_overflow) == 1
+  expect (hand.counter.calibration is not none) == (already_read == 2)
+}
+
 test "a garbled edge sends an exact bottle for review, whenever it comes" {
   var hand = Hand { counter: Counter(quick, aspirin, 2, none) }
   garbled_after = each(0..5)
