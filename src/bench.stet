@@ -1,7 +1,7 @@
 // Wires the firmware to the simulated hardware, and fills one bottle after another.
 import random
 import ./firmware/bottle { Bottle, OrderSize }
-import ./firmware/calibration { Calibration, Product, ProductId }
+import ./firmware/calibration { Calibration, Learner, Product, ProductId }
 import ./firmware/counter { Counter }
 import ./machine { Time }
 import ./settings { Settings }
@@ -25,7 +25,11 @@ pub fn Outcome.is_wrong_pass(self) -> Bool {
 pub type Bench { seed: Int, filled: Int = 0, calibrations: Map<Product, Calibration> = Map() }
   claim every product, known in @calibrations { known.product == product }
 
-pub fn Bench.new(seed: Int) -> Bench { Bench { seed } }
+pub fn Bench.new(seed: Int) -> Bench {
+  claim result.calibrations.is_empty()
+
+  Bench { seed }
+}
 
 pub fn Bench.fill(
   edit self,
@@ -38,6 +42,22 @@ pub fn Bench.fill(
 
   // The counter is told the true product, so it drops any other product's calibration.
   claim before Counter.new(_, product, _, _) { product.id == id and product.length == stock.length }
+
+  // The counter starts with what's remembered of its product, and nothing is forgotten or replaced.
+  claim before Counter.new(_, product, _, previous) { previous == (old @calibrations).get(product) }
+  claim every product, known in old @calibrations { @calibrations.get(product) == known }
+
+  // What's newly remembered is just what this bottle finished learning, whatever its verdict.
+  claim every Learner.add returned lesson {
+    if lesson is :learned(learned) { @calibrations.get(learned.product) == learned }
+  }
+
+  claim every product, known in @calibrations {
+    (old @calibrations).has(product)
+      or (product.id == id and any Learner.add returned lesson { lesson == :learned(known) })
+  }
+
+  claim if result.bottle.times(:no_calibration) > 0 { identical(@calibrations, old @calibrations) }
 
   // What's tried is the given stock on the given settings.
   claim before Counter.new(tried, _, _, _) { tried == settings }
@@ -56,6 +76,15 @@ pub fn Bench.fill(
   var counter = Counter(settings, product, ordered, @calibrations.get(product))
   var now: Time = 0
   loop {
+    invariant if @calibrations.get(product) is some(known) { counter.calibration == known }
+    invariant every Learner.add returned lesson {
+      if lesson is :learned(learned) { counter.calibration == learned }
+    }
+
+    invariant if counter.calibration is some(known) {
+      @calibrations.has(product) or any Learner.add returned lesson { lesson == :learned(known) }
+    }
+
     rig.run_until(now, edge => counter.on_edge(edge))
     counter.poll(now)
     rig.write(counter.outputs())

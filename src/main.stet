@@ -87,6 +87,7 @@ fn fill_all(all_orders: [Order], all_settings: ProductSettings, seed: Int) -> Bo
     Bench.fill.calls.size == all_orders.sum(order => order.bottles)
   }
 
+  claim Bench.new.calls.size == 1
   claim before Bench.new(first_seed) { first_seed == seed }
   claim before Bench.fill(_, settings, id, stock, tablets) {
     any order in all_orders {

@@ -144,6 +144,7 @@ fn fill_rows(rows: [Order], settings: Settings, seed: Int) -> Totals {
   claim (result.wrongly_passed == 0)
     == every Bench.fill returned outcome { not outcome.is_wrong_pass() }
   claim Bench.fill.calls.size == rows.sum(order => order.bottles)
+  claim Bench.new.calls.size == 1
   claim before Bench.new(first_seed) { first_seed == seed }
   claim before Bench.fill(_, tried, id, stock, tablets) {
     tried == settings and any order in rows {

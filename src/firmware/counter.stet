@@ -87,6 +87,12 @@ pub type Counter {
   }
   claim @calibration is not none or @phase is :learning or @phase.is_stopped()
 
+  // A calibration takes all of its samples, and none comes once the counter has stopped.
+  claim every method {
+    @calibration == old @calibration
+      or (old @phase is :learning and @history.samples.size == @settings.samples)
+  }
+
   // The count and the doubts come from what each later shadow was, and where the gate sends it.
   claim @history.explains(@bottle)
   claim every judged in @history.judged {
@@ -193,6 +199,15 @@ pub fn Counter.poll(edit self, now: Time) {
   // Each waiting edge is read once, in order.
   spec edges = (old @queue).edges()
   claim @has_read(old self, edges)
+
+  // A new calibration is the learner's, and one that it finishes is never dropped.
+  claim every Learner.add returned lesson {
+    if lesson is :learned(learned) { @calibration == learned }
+  }
+
+  claim if @calibration is some(known) {
+    old @calibration == known or any Learner.add returned lesson { lesson == :learned(known) }
+  }
 
   // The gate holds back all that has passed the beams by the time that learning ends.
   claim if old @calibration is none { @holds_all_until(now) }
