@@ -37,3 +37,30 @@ Tried on the built program:
 
 Already settled, and still so: chosen settings can pass a wrong bottle. The demo's choice for calcium chew
 wrongly passed 3 of 10,000 bottles of 30.
+
+## 2027-01-08, at 1d3fe7c
+
+**No bug found.** The code is the same as in the review above, whose six points still stand.
+
+Tried on the built program, where that review didn't look:
+- The simulation's tally, which is only tested. In 96,000 bottles of flawless tablets, with the poll and the
+  gate's delay at their limits and around the drop time, none passed wrongly. The count equaled `actual`
+  unless there was an overflow, an unclear shadow or a gate conflict.
+- The tray's throughput and the share of fragments, against figures worked out by hand. They agree.
+- Whether a check's seeds just replay the same bottles. No series of three recurred among 45 seeds.
+- Odd numbers and durations in options and cells (`7.005`, `"7,5"`, `1.000`, `10%`, `1.5us`), CR-only, UTF-16 and
+  Latin-1 files, input from pipes, and the line numbers in refusals. Each was read rightly or refused.
+- Thirty saves to one file at once, while `fill` read it. A save that can't be written, an interrupt during
+  `tune`, and a closed standard output. The file was always whole, and each failed write gave 3.
+- Bottles of 1, 2, 7 and 28, with tablets of 1 to 50 mm, and `tune` on bottles of 1,000.
+
+### For the owner to decide
+1. **`tune` can prefer settings because they give up early.** Take `a,17.5,8,6,2,10,0` and 20 bottles of 1,000.
+   `tune --fast 60,80,100 --poll 51ms --queue 4` chooses 100, which passes 1 bottle, over 60, which passes 19,
+   and exits with 0. At 100, the other 19 overflow and stop short, 17 of them less than half full. Nothing is
+   charged for finishing them, and a review (60 s) costs less than a full bottle (113 s at 60). That's the cost
+   that was asked for, and `--review-time 120s` chooses 60. Should a short bottle cost more?
+2. **From a tolerance of about 20, a lone fragment can pass as a tablet.** README.md's limits name only touching
+   halves and very uneven tablets. With `a,7,7,3,2,0,1`, which never touches, and 100,000 bottles of 28,
+   the wrong passes are 0 at `--tolerance 12`, 86 at 20, 1,521 at 25 and 3,367 at 30. The report flags each one.
+   Should README.md or `--help` warn of it?
