@@ -524,3 +524,37 @@ test "two products of the same size never share a calibration" with scenarios {
     expect held == ["15", "15", "0", "0"]
   })
 }
+
+const tuned_csv = """
+  product,length_mm,width_mm,thickness_mm,spread_percent,touching_percent,broken_percent
+  aspirin 75,7,7,3,2,10,0.1
+  metformin 500,17.5,8,6,2,25,0.1
+  iron 65,9,9,4,2,10,30
+  a,17.5,8,6,2,10,0
+  crumbs,9,9,4,2,10,90
+  """
+
+fn with_tuned_orders(rows: Str, scene: fn()) {
+  with_orders(rows, () => {
+    write_file("t", tuned_csv)
+    scene()
+  })
+}
+
+test "saving to an input is refused, and both inputs can still be filled from" with scenarios {
+  with_tuned_orders("aspirin 75,28,2", () => {
+    write_file("old/note.txt", "kept\n")
+    expect run_command("tune t o --save o") == refusal(`"o": --save would replace the input "o"`)
+    expect run_command("tune t o --save old/../t")
+      == refusal(`"old/../t": --save would replace the input "t"`)
+    stdout = """
+      bottle  product      order   count  verdict  actual  broken    held   seconds  doubts
+           1  aspirin 75      28      28  pass         28       0      15       4.6  none
+           2  aspirin 75      28      28  pass         28       0       0       1.8  none
+
+      2 bottles in 6.5 s: 2 passed (0 wrongly), 0 for review
+
+      """
+    expect run_command("fill t o") == CommandResult { exit_code: 0, stdout }
+  })
+}
