@@ -224,8 +224,13 @@ fn main() -> u8 {
   claim every run_tune returned exit_code { result == exit_code }
   claim if result == 0 { run_fill called or run_tune called or print_help called }
 
+  // No run changes a file that it has read: nothing is saved until it's known to be another file.
+  claim never uses files except [io.read_text, io.is_same_file, io.save]
+  claim before io.save(saved, _) {
+    every io.read_text(input) returned _ { io.is_same_file(saved, input) returned false }
+  }
+
   // All output goes where its loss is noticed, and any loss is reported.
-  claim never uses files except [files.read, io.save]
   claim never uses Console except [io.with_stdout, cli.read]
   claim before cli.read(prints_help: prints) { not prints }
   claim (result == 3) == (io.with_stdout failed _ or io.save failed _)

@@ -86,3 +86,33 @@ expect_text best.csv aspirin,
 
 expect_exit 3 "$PROGRAM" tune tablets.csv one.csv --save /dev/full
 expect_text err 'tablet-counter: the output is incomplete'
+
+# No name for an input can be saved to, whichever name it's read by.
+mkdir folder
+ln -s . here
+for input in tablets.csv one.csv; do
+  cp "$input" kept.csv
+  ln -sf "$input" link.csv
+  ln -sf ../link.csv folder/chain.csv
+  ln -f "$input" hard.csv
+  set -- "$input" "$PWD/$input" "./folder/..//$input" "here/$input" link.csv folder/chain.csv hard.csv
+  for saved in "$@"; do
+    for read_as in "$@" /dev/stdin; do
+      if [ "$input" = one.csv ]; then
+        expect_exit 2 "$PROGRAM" tune tablets.csv "$read_as" --save "$saved" < "$input"
+      else
+        expect_exit 2 "$PROGRAM" tune "$read_as" one.csv --save "$saved" < "$input"
+      fi
+      expect_text err "\"$saved\": --save would replace the input \"$read_as\""
+      [ ! -s out ] && cmp "$saved" kept.csv || { echo "$saved wasn't left alone"; exit 1; }
+    done
+  done
+done
+
+# A copy of an input is another file, even under the same name or behind a link.
+ln -s folder/one.csv to_copy.csv
+for saved in folder/one.csv to_copy.csv; do
+  cp one.csv folder/one.csv
+  expect_exit 0 "$PROGRAM" tune tablets.csv one.csv --save "$saved"
+  expect_text folder/one.csv aspirin,80,20,6,12
+done
