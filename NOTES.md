@@ -19,6 +19,7 @@
 13. No bottle is filled on another product's settings.
 14. A failed or unfinished calibration is never used for any bottle.
 15. A run that orders only one product prints exactly what it did when the counter kept just one calibration.
+16. No run changes the file of sizes or the file of orders.
 
 ## Other rules
 - Each product's calibration is remembered until the run ends, however many there are, and even if the bottle that learned it goes for review. That product's later bottles skip learning, whatever came in between. Each of `tune`'s trials, and each seed of a check, is a run of its own.
@@ -42,7 +43,8 @@
 - Costs are compared unrounded, and a tie goes to the earlier line. Checks add nothing to the printed figures.
 - `tune` refuses a list with an empty or out-of-range item, lists that leave no combination, and a check that would exceed the largest seed, even if nothing is ordered.
 - The table's columns are as wide as their widest cell or heading. No number has commas, in the table or in the line below it.
-- `--save` replaces its file whole or not at all, with a row for each choice. With no choices, it leaves just the header. It replaces whatever file it names, even one of the inputs.
+- `--save` replaces its file whole or not at all, with a row for each choice. With no choices, it leaves just the header.
+- A `--save` path is compared with the inputs again just before saving. If it has come to lead to one, or can't be looked at, that's a failed save.
 - The table is printed even if the save fails, and the file is saved even if the table is lost. Either gives 3.
 
 ### Filling with a settings file

@@ -118,7 +118,7 @@ fn report_error(exit_code: u8, message: Str) -> u8 {
   io.report(exit_code, "tablet-counter: {system.unquoted_line(message)}")
 }
 
-fn report_lost_output(failure: io.Error) -> u8 {
+fn report_lost_output(failure: any Shown) -> u8 {
   report_error(3, "the output is incomplete: {failure}")
 }
 
@@ -166,6 +166,20 @@ fn run_fill(
   if is_all_good { 0 } else { 1 }
 }
 
+// Fails with a BadFile if `path` is one of the inputs, or with an io.Error if that can't be told.
+fn check_save_path(path: Path, inputs: [cli.File]) {
+  for input in inputs {
+    if io.is_same_file(path, input.path()) {
+      fail BadFile { name: "{path}", reason: "--save would replace the input \"{input.text()}\"" }
+    }
+  }
+}
+
+fn save_choices(path: Path, inputs: [cli.File], tunings: [Tuning]) {
+  check_save_path(path, inputs)  // The path may lead somewhere else than it did before tuning.
+  io.save(path, settings_file.format(choices(tunings)))
+}
+
 fn run_tune(
   tablets_file: cli.File,
   orders_file: cli.File,
@@ -176,6 +190,12 @@ fn run_tune(
   proved require seed + search.check <= Int.max_value()
 
   claim if load failed _ { result == 2 and tune never called and io.save never called }
+
+  // Saving to an input is refused before anything is tried, and no other path is.
+  claim before tune(_, _, _) { io.is_same_file never returned true }
+  claim load called or io.is_same_file returned true
+  claim load called or (result == 2 and io.save never called and io.with_stdout never called)
+
   claim before tune(tuned_orders, tried, first_seed) {
     last load returned (_, loaded)
       and tuned_orders == loaded
@@ -191,11 +211,19 @@ fn run_tune(
 
   claim after load returned _ { tune called }
   claim if save_path is not none {
-    after tune returned _ { io.save called }
+    after tune returned _ { io.save called or check_save_path failed _ }
   }
 
   claim every tune returned found {
     result == 3 or result == if found.any(product => product.choice() is none) { 1 } else { 0 }
+  }
+
+  inputs = [tablets_file, orders_file]
+  if save_path is some(path) {
+    // A path that can't be looked at is a failed save, which is reported after tuning.
+    check_save_path(path, inputs) catch e {
+      if e is BadFile(clash) { return report_error(2, "{clash}") }
+    }
   }
 
   (_, all_orders) = load(tablets_file, orders_file) catch e { return report_error(2, "{e}") }
@@ -205,9 +233,7 @@ fn run_tune(
   // Tuning can take long, so losing one output doesn't cost the other. The file comes first, since
   // a closed pipe ends the command.
   if save_path is some(path) {
-    io.save(path, settings_file.format(choices(tunings))) catch e {
-      exit_code = report_lost_output(e)
-    }
+    save_choices(path, inputs, tunings) catch e { exit_code = report_lost_output(e) }
   }
 
   io.with_stdout(print => print(tuning_report.format(tunings))) catch e {
@@ -233,7 +259,8 @@ fn main() -> u8 {
   // All output goes where its loss is noticed, and any loss is reported.
   claim never uses Console except [io.with_stdout, cli.read]
   claim before cli.read(prints_help: prints) { not prints }
-  claim (result == 3) == (io.with_stdout failed _ or io.save failed _)
+  claim if io.save failed _ { result == 3 }
+  claim (result == 3) == (io.with_stdout failed _ or save_choices failed _)
 
   options = cli.read<Options>("tablet-counter", prints_help: false) catch e {
     if e.reason is :help { return print_help(e.help) }

@@ -116,3 +116,20 @@ for saved in folder/one.csv to_copy.csv; do
   expect_exit 0 "$PROGRAM" tune tablets.csv one.csv --save "$saved"
   expect_text folder/one.csv aspirin,80,20,6,12
 done
+
+# A path that can't be compared with the inputs is a failed save, so the table is still printed.
+ln -s loop loop
+for saved in loop one.csv/x; do
+  expect_exit 3 "$PROGRAM" tune tablets.csv one.csv --save "$saved"
+  expect_text out '1 product: 1 tuned'
+done
+
+# Nor is an input replaced if the path comes to lead to it during the run. The sizes come through a
+# pipe, which is only opened once the path has been accepted.
+mkfifo piped.csv
+cp one.csv kept.csv
+timeout 60 sh -c '{ ln -s one.csv late.csv; cat tablets.csv; } > piped.csv' &
+expect_exit 3 "$PROGRAM" tune piped.csv one.csv --save late.csv
+wait
+expect_text err 'would replace the input "one.csv"'
+cmp one.csv kept.csv
