@@ -558,3 +558,35 @@ test "saving to an input is refused, and both inputs can still be filled from" w
     expect run_command("fill t o") == CommandResult { exit_code: 0, stdout }
   })
 }
+
+test "settings that give up early pay for the tablets that they leave unfilled" with scenarios {
+  with_tuned_orders("a,1000,20", () => {
+    stdout = """
+      product  fast  slow  slow-at  tolerance  passed  wrong  review  seconds    cost  result
+      a          60    20        6         12      19      0       1   2264.5  2324.5  -
+      a          80    20        6         12      14      0       6   1690.2  2050.2  chosen
+      a         100    20        6         12       1      0      19    414.8  2505.1  -
+
+      1 product: 1 tuned, 0 with no choice
+
+      """
+    expect run_command("tune t o --fast 60,80,100 --poll 51ms --queue 4")
+      == CommandResult { exit_code: 0, stdout }
+  })
+}
+
+test "a failed calibration's bottle is charged for too, unless nothing was counted" with scenarios {
+  with_tuned_orders("iron 65,3,3\ncrumbs,28,2\naspirin 75,28,1", () => {
+    stdout = """
+      product     fast  slow  slow-at  tolerance  passed  wrong  review  seconds  cost  result
+      iron 65       80    20        6         12       2      0       1      7.5  21.3  chosen
+      crumbs        80    20        6         12       0      0       2      4.6  24.6  nothing passed
+      aspirin 75    80    20        6         12       1      0       0      4.4   4.4  chosen
+
+      3 products: 2 tuned, 1 with no choice
+
+      """
+    expect run_command("tune t o --seed 4 --check 0 --review-time 10s")
+      == CommandResult { exit_code: 1, stdout }
+  })
+}
