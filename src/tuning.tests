@@ -27,13 +27,23 @@ fn outcomes(rows: [Order], settings: Settings, seed: Int) -> List<Outcome> {
   })
 }
 
+fn cost_plainly(bottles: [Outcome], review_time: ReviewTime) -> Int {
+  micros = bottles.sum(one => Int(one.micros))
+  reviews = bottles.count(one => not one.bottle.passes())
+  short_ones = bottles.filter(one => one.bottle.count < one.bottle.ordered)
+  missing = short_ones.sum(one => one.bottle.ordered - one.bottle.count)
+  counted = bottles.sum(one => Int(one.bottle.count))
+  micros
+    + reviews * review_time.micros()
+    + if counted == 0 { 0 } else { micros * missing / counted }
+}
+
 // The plain version of one product's tuning, which checks every trial and sorts nothing. It returns
 // each trial's cost and rating.
 fn tune_plainly(rows: [Order], search: Search, seed: Int) -> List<(Int, Rating)> {
   trials = search.combinations().map(settings => {
     bottles = outcomes(rows, settings, seed)
-    cost = bottles.sum(one => Int(one.micros))
-      + bottles.count(one => not one.bottle.passes()) * search.review_time.micros()
+    cost = cost_plainly(bottles, search.review_time)
     repeats = List
       .filled_by(search.check, n => seed + n + 1)
       .flat_map(later_seed => outcomes(rows, settings, later_seed))
@@ -85,6 +95,29 @@ test "tuning matches the plain version" (
     expect product.trials.map(trial => (Int(trial.cost), trial.rating))
       == tune_plainly(all_orders.filter(order => order.name == product.name), search, seed)
   }
+}
+
+test "on any hardware, a trial's cost includes finishing its short bottles" (
+  rows: List<(Kind, Few, Few)>,
+  hardware: Settings,
+  review_time: ReviewTime,
+  seed: i32,
+) {
+  lines = rows.first_items(3).map(((kind, size, bottles)) => "{kind.name},{5 * size},{bottles}")
+  all_orders = parse_orders(lines.join("\n"))
+
+  // The second of these overflows partway through some bottles, and overshoots others.
+  settings = each(hardware, Settings { fast: 100, slow_at: 0, poll: 40ms, queue: 4 })
+  expect Int(run_trial(all_orders, settings, seed, review_time).cost)
+    == cost_plainly(outcomes(all_orders, settings, seed), review_time)
+}
+
+test "a bottle that's over makes up for no other" {
+  rows = parse_orders("sticky,15,20")
+  settings = Settings { fast: 100, slow_at: 0, poll: 40ms, queue: 4 }
+  bottles = outcomes(rows, settings, 1)
+  expect bottles.any(one => one.bottle.count > 15) and bottles.any(one => one.bottle.count < 15)
+  expect Int(run_trial(rows, settings, 1, 0s).cost) == cost_plainly(bottles, 0s)
 }
 
 test "a tie goes to the earlier line" {
