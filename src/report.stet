@@ -1,4 +1,5 @@
 // Words the results: a line for each bottle as it's filled, and the totals at the end.
+import big { Integer }
 import unicode
 import ./bench { Outcome }
 import ./firmware/bottle { Bottle, Doubt }
@@ -54,13 +55,13 @@ pub fn Report.add(edit self, name: Str, outcome: Outcome) -> Text {
     @number("{outcome.truth.tablets}"),
     @number("{outcome.truth.fragments}"),
     @number("{outcome.truth.held}"),
-    seconds(outcome.micros).pad_start(@number_width + 2),
+    seconds(Integer.from_int(outcome.micros)).pad_start(@number_width + 2),
     "{describe_doubts(outcome.bottle)}{warning}\n",
   ].join("  ")
 }
 
 pub fn Report.summary(self) -> Text {
-  "\n{@totals.bottles.with_noun("bottle")} in {seconds(@totals.micros)} s: "
+  "\n{@totals.bottles.with_noun("bottle")} in {seconds(Integer.from_int(@totals.micros))} s: "
     + "{@totals.passed.with_commas()} passed ({@totals.wrongly_passed.with_commas()} wrongly), "
     + "{@totals.for_review().with_commas()} for review\n"
 }
@@ -71,7 +72,9 @@ pub fn Report.is_all_good(self) -> Bool {
 
 fn Report.number(self, text: Str) -> Text { text.pad_start(@number_width) }
 
-pub fn seconds(micros: i128) -> Text { (F64(micros) / 1e6).to_fixed(1) }
+pub fn seconds(micros: Integer) -> Text {
+  ((micros.to_float() else panic("a cost has under 200 bits")) / 1e6).to_fixed(1)
+}
 
 table noun(doubt: Doubt) -> Str {
   :fragment       => "suspected fragment"

@@ -6,8 +6,11 @@ pub type Totals {
   pub readonly passed: Int = 0,  // This includes the wrong passes.
   pub readonly wrongly_passed: Int = 0,
   pub readonly micros: Int = 0,
+  pub readonly counted: Int = 0,
+  pub readonly missing: i128 = 0,  // A bottle that's over makes up for no other.
 }
   claim 0 <= @wrongly_passed <= @passed <= @bottles
+  claim @micros >= 0 and @counted >= 0 and @missing >= 0
 
 pub fn Totals.new() -> Totals { Totals {} }
 
@@ -16,6 +19,8 @@ pub fn Totals.add(edit self, outcome: Outcome) {
   @passed += Int(outcome.bottle.passes())
   @wrongly_passed += Int(outcome.is_wrong_pass())
   @micros += outcome.micros
+  @counted += outcome.bottle.count
+  @missing += outcome.bottle.missing()
 }
 
 pub fn Totals.for_review(self) -> Int { @bottles - @passed }

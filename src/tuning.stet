@@ -1,4 +1,5 @@
 // Tries each combination of settings on each product, and chooses the cheapest that seems safe.
+import big { Integer }
 import ./bench { Bench }
 import ./orders { Order }
 import ./search { CheckCount, ReviewTime, Search }
@@ -7,8 +8,8 @@ import ./totals { Totals }
 
 pub type Rating = unsafe | nothing_passed | unchecked | failed_check | chosen
 
-// The cost is in microseconds.
-pub data Trial { settings: Settings, totals: Totals, cost: i128, rating: Rating }
+// The cost is in microseconds. Huge orders that are left short can take it past 128 bits.
+pub data Trial { settings: Settings, totals: Totals, cost: Integer, rating: Rating }
 
 // One product's trials, in the order tried.
 pub data Tuning { name: Text, trials: List<Trial> }
@@ -26,6 +27,12 @@ pub fn choices(tunings: [Tuning]) -> List<(Text, Settings)> {
   tunings.filter_map(product => (product.name, try product.choice()))
 }
 
+// What a trial with these totals costs, in microseconds.
+spec fn true_cost(totals: Totals, review_time: ReviewTime) -> Int {
+  finishing = if totals.counted == 0 { 0 } else { totals.micros * totals.missing / totals.counted }
+  totals.micros + (totals.bottles - totals.passed) * review_time.micros() + finishing
+}
+
 // The products come in the order in which they're first ordered.
 pub fn tune(all_orders: [Order], search: Search, seed: Int) -> List<Tuning> {
   proved require seed + search.check <= Int.max_value()
@@ -34,6 +41,12 @@ pub fn tune(all_orders: [Order], search: Search, seed: Int) -> List<Tuning> {
   claim every product in result {
     rows = all_orders.filter(order => order.name == product.name)
     every trial in product.trials { trial.totals == fill_rows(rows, trial.settings, seed) }
+  }
+
+  claim every product in result {
+    every trial in product.trials {
+      trial.cost.value() == true_cost(trial.totals, search.review_time)
+    }
   }
 
   // A choice passed some bottle, and none wrongly on the trial's seed or any of the check's.
@@ -54,7 +67,8 @@ pub fn tune(all_orders: [Order], search: Search, seed: Int) -> List<Tuning> {
           and trial.totals.wrongly_passed == 0
           and survives_check(rows, trial.settings, seed, search.check) {
         any best_line, best in product.trials {
-          product.choice() == best.settings and (best.cost, best_line) <= (trial.cost, line)
+          product.choice() == best.settings
+            and (best.cost.value(), best_line) <= (trial.cost.value(), line)
         }
       }
     }
@@ -70,8 +84,26 @@ pub fn tune(all_orders: [Order], search: Search, seed: Int) -> List<Tuning> {
 
 fn run_trial(rows: [Order], settings: Settings, seed: Int, review_time: ReviewTime) -> Trial {
   totals = fill_rows(rows, settings, seed)
-  cost = totals.micros + i128(totals.for_review()) * review_time.micros()
-  Trial { settings, totals, cost, rating: first_rating(totals) }
+  Trial { settings, totals, cost: cost_of(totals, review_time), rating: first_rating(totals) }
+}
+
+// The trial's own time, its reviews, and the time to finish its short bottles at its own pace.
+fn cost_of(totals: Totals, review_time: ReviewTime) -> Integer {
+  claim result.value() == true_cost(totals, review_time)
+
+  // Giving up early saves nothing: no trial costs less than all its tablets would take at its pace.
+  claim if totals.counted > 0 {
+    (result.value() + 1) * totals.counted > totals.micros * (totals.counted + totals.missing)
+  }
+
+  spent = Integer.from_i128(totals.micros + i128(totals.for_review()) * review_time.micros())
+  if totals.counted == 0 { return spent }
+
+  finishing = Integer.from_i128(totals.missing)
+      .mul_int(totals.micros)
+      .div_rounded(Integer.from_int(totals.counted), :floor)
+    else never
+  spent.add(finishing)
 }
 
 fn first_rating(totals: Totals) -> Rating {
@@ -101,7 +133,7 @@ fn choose(edit trials: List<Trial>, rows: [Order], seed: Int, check: CheckCount)
   // A candidate is left unchecked only if a cheaper one, or an earlier one as cheap, is chosen.
   claim every line, trial in trials {
     trial.rating is not :unchecked or any other_line, other in trials {
-      other.rating is :chosen and (other.cost, other_line) < (trial.cost, line)
+      other.rating is :chosen and (other.cost.value(), other_line) < (trial.cost.value(), line)
     }
   }
 
@@ -114,9 +146,10 @@ fn choose(edit trials: List<Trial>, rows: [Order], seed: Int, check: CheckCount)
     }
   }
 
-  candidates =
+  var candidates =
     List.filled_by(trials.size, line => line).filter(line => trials[line].rating is :unchecked)
-  for line in candidates.sorted_by(line => (trials[line].cost, line)) {
+  candidates.sort_with((a, b) => (trials[a].cost.compare(trials[b].cost), a) < (0, b))
+  for line in candidates {
     if survives_check(rows, trials[line].settings, seed, check) {
       trials[line].rating = :chosen
       return
@@ -152,12 +185,29 @@ fn fill_rows(rows: [Order], settings: Settings, seed: Int) -> Totals {
     }
   }
 
+  claim adds_up_the_bottles(result)
+
   var bench = Bench(seed), totals = Totals()
-  for order in rows {
-    for _ in 0..order.bottles {
+  for at, order in rows {
+    invariant adds_up_the_bottles(totals)
+    invariant totals.bottles == rows[..at].sum(row => row.bottles)
+
+    for done in 0..order.bottles {
+      invariant adds_up_the_bottles(totals)
+      invariant totals.bottles == rows[..at].sum(row => row.bottles) + done
+
       totals.add(bench.fill(settings, order.id, order.stock, order.tablets))
     }
   }
 
   totals
+}
+
+// Whether the figures that a cost is worked out from are those of the bottles filled so far.
+spec fn adds_up_the_bottles(totals: Totals) -> Bool {
+  totals.bottles == Bench.fill.calls.size
+    and totals.passed == Bench.fill.calls.count(call => call.result?.bottle.passes() else false)
+    and totals.micros == Bench.fill.calls.sum(call => call.result?.micros else 0)
+    and totals.counted == Bench.fill.calls.sum(call => call.result?.bottle.count else 0)
+    and totals.missing == Bench.fill.calls.sum(call => call.result?.bottle.missing() else 0)
 }

@@ -92,7 +92,7 @@ test "tuning matches the plain version" (
   expect tunings.map(product => product.name) == names
   for product in tunings {
     expect product.trials.map(trial => trial.settings) == search.combinations()
-    expect product.trials.map(trial => (Int(trial.cost), trial.rating))
+    expect product.trials.map(trial => (trial.cost.to_int() else panic("too dear"), trial.rating))
       == tune_plainly(all_orders.filter(order => order.name == product.name), search, seed)
   }
 }
@@ -108,7 +108,7 @@ test "on any hardware, a trial's cost includes finishing its short bottles" (
 
   // The second of these overflows partway through some bottles, and overshoots others.
   settings = each(hardware, Settings { fast: 100, slow_at: 0, poll: 40ms, queue: 4 })
-  expect Int(run_trial(all_orders, settings, seed, review_time).cost)
+  expect run_trial(all_orders, settings, seed, review_time).cost.to_int()
     == cost_plainly(outcomes(all_orders, settings, seed), review_time)
 }
 
@@ -117,7 +117,7 @@ test "a bottle that's over makes up for no other" {
   settings = Settings { fast: 100, slow_at: 0, poll: 40ms, queue: 4 }
   bottles = outcomes(rows, settings, 1)
   expect bottles.any(one => one.bottle.count > 15) and bottles.any(one => one.bottle.count < 15)
-  expect Int(run_trial(rows, settings, 1, 0s).cost) == cost_plainly(bottles, 0s)
+  expect run_trial(rows, settings, 1, 0s).cost.to_int() == cost_plainly(bottles, 0s)
 }
 
 test "a tie goes to the earlier line" {

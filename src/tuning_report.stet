@@ -1,4 +1,5 @@
 // Words the results of tuning: a line for each trial, and how many products have a choice.
+import big { Integer }
 import unicode
 import ./report { seconds }
 import ./tuning { Rating, Trial, Tuning }
@@ -27,7 +28,7 @@ fn cells(name: Str, trial: Trial) -> List<Text> {
     "{trial.totals.passed}",
     "{trial.totals.wrongly_passed}",
     "{trial.totals.for_review()}",
-    seconds(trial.totals.micros),
+    seconds(Integer.from_int(trial.totals.micros)),
     seconds(trial.cost),
     label(trial.rating),
   ]

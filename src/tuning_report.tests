@@ -1,7 +1,8 @@
 import ./settings { Settings }
 import ./totals { Totals }
 
-fn with_one_trial(name: Str, slow_at: Size, cost: i128, rating: Rating) -> Tuning {
+fn with_one_trial(name: Str, slow_at: Size, micros: Int, rating: Rating) -> Tuning {
+  cost = Integer.from_int(micros)
   Tuning {
     name,
     trials: [Trial { settings: Settings { slow_at }, totals: Totals(), cost, rating }],

@@ -133,3 +133,11 @@ expect_exit 3 "$PROGRAM" tune piped.csv one.csv --save late.csv
 wait
 expect_text err 'would replace the input "one.csv"'
 cmp one.csv kept.csv
+
+# This cost is too large for an i128 of microseconds. On this seed, 142,107 of the largest bottles
+# fail their calibration and stay empty, and then just one tablet is counted.
+head -n 1 tablets.csv | sed 's/$/,spread_percent/' > slab.csv
+echo slab,50,50,50,0,62,0 >> slab.csv
+printf 'product,tablets,bottles\nslab,9223372036854775807,142107\nslab,1,1\n' > vast.csv
+expect_exit 1 "$PROGRAM" tune slab.csv vast.csv --samples 64 --slow 1 --poll 100ms --seed 3
+expect_text out ' 139874033.5  1833336971924417'

@@ -45,6 +45,13 @@ pub fn Bottle.passes(self) -> Bool {
   @count == @ordered and @doubts.all(times => times == 0)
 }
 
+// How far the count is below the order.
+pub fn Bottle.missing(self) -> Int {
+  claim if @count < @ordered { @count + result == @ordered } else { result == 0 }
+
+  max(@ordered - @count, 0)
+}
+
 pub fn Bottle.raise(edit self, doubt: Doubt) {
   claim @times(doubt) > 0 and not @passes()
   claim every kind: Doubt { @times(kind) == (old self).times(kind) + Int(kind == doubt) }
