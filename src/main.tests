@@ -590,3 +590,50 @@ test "a failed calibration's bottle is charged for too, unless nothing was count
       == CommandResult { exit_code: 1, stdout }
   })
 }
+
+// Each option, with a value that it accepts.
+const common_options: List<(Text, Text)> = [
+  ("--seed", "3"),
+  ("--fast", "60"),
+  ("--slow", "10"),
+  ("--slow-at", "2"),
+  ("--tolerance", "9"),
+  ("--samples", "5"),
+  ("--queue", "8"),
+  ("--poll", "2ms"),
+  ("--gate-delay", "5ms"),
+  ("--coast", "0s"),
+]
+
+const own_options: List<(Text, List<(Text, Text)>)> = [
+  ("fill", [("--settings", "s")]),
+  ("tune", [("--review-time", "1s"), ("--check", "0"), ("--save", "s")]),
+]
+
+test "any option that's given twice is refused, even with the same value" with scenarios {
+  with_orders("sound,5,1", () => {
+    for (command, own) in own_options {
+      for (name, value) in common_options + own {
+        write_file("s", settings_header)
+        once = "{command} t o {name} {value}"
+        for again in ["{name} {value}", "{name}={value}"] {
+          expect run_command("{once} {again}") == refusal("{name} was given twice (see --help)")
+          expect read_file("s") == settings_header
+        }
+
+        expect run_command(once).exit_code == 0
+      }
+    }
+  })
+}
+
+test "a second list or seed is refused, but a repeat inside one list isn't" with scenarios {
+  with_tuned_orders("aspirin 75,28,1", () => {
+    expect run_command("tune t o --fast 60 --save s --fast 80")
+      == refusal("--fast was given twice (see --help)")
+    expect read_file("s") is none
+    expect run_command("--seed 1 {each("fill", "tune")} t o --seed 2")
+      == refusal("--seed was given twice (see --help)")
+    expect run_command("tune t o --fast 60,60") == run_command("tune t o --fast 60")
+  })
+}
