@@ -262,7 +262,7 @@ fn main() -> u8 {
   claim if io.save failed _ { result == 3 }
   claim (result == 3) == (io.with_stdout failed _ or save_choices failed _)
 
-  options = cli.read<Options>("tablet-counter", prints_help: false) catch e {
+  options = cli.read<Options>("tablet-counter", reject_repeats: true, prints_help: false) catch e {
     if e.reason is :help { return print_help(e.help) }
     return report_error(2, "{e} (see --help)")
   }
