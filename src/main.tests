@@ -637,3 +637,31 @@ test "a second list or seed is refused, but a repeat inside one list isn't" with
     expect run_command("tune t o --fast 60,60") == run_command("tune t o --fast 60")
   })
 }
+
+test "a trial's seconds and its cost both round a half up" with scenarios {
+  with_tuned_orders("metformin 500,56,1\nmetformin 500,28,1", () => {
+    stdout = """
+      product        fast  slow  slow-at  tolerance  passed  wrong  review  seconds  cost  result
+      metformin 500    80    20        6         12       1      0       1     15.5  75.5  chosen
+
+      1 product: 1 tuned, 0 with no choice
+
+      """
+    expect run_command("tune t o") == CommandResult { exit_code: 0, stdout }
+  })
+}
+
+test "a bottle's seconds and the total round a half up, even with one product" with scenarios {
+  with_tuned_orders("aspirin 75,28,3", () => {
+    stdout = """
+      bottle  product      order   count  verdict  actual  broken    held   seconds  doubts
+           1  aspirin 75      28      28  pass         28       0      17       4.6  none
+           2  aspirin 75      28      28  pass         28       0       0       1.9  none
+           3  aspirin 75      28      28  pass         28       0       0       2.0  none
+
+      3 bottles in 8.4 s: 3 passed (0 wrongly), 0 for review
+
+      """
+    expect run_command("fill t o --seed 140 --poll 10ms") == CommandResult { exit_code: 0, stdout }
+  })
+}
