@@ -51,3 +51,18 @@ test "the columns line up for a long name and a large order" {
   line = report.add(name, Outcome { bottle: Bottle(10_000_000), truth: Truth {}, micros: 0 })
   expect line.find_bytes("REVIEW") == report.heading().find_bytes("verdict")
 }
+
+// How far a time can be from the tenth of a second that it's printed as, in microseconds.
+type Offset = Int where -50_000 <= it < 50_000
+
+test "a bottle's time and the total are printed to the nearest tenth, with a half going up" (
+  whole: u32,
+  drawn: Offset,
+) {
+  (tenth, offset) = (each(0..10), each(drawn, -50_000, 49_999))
+  micros = Size.of(Int(whole) * 1_000_000 + tenth * 100_000 + offset) else return
+  var report = Report([])
+  line = report.add("a", Outcome { bottle: counted(2), truth: Truth { tablets: 2 }, micros })
+  expect line.ends_with(" {whole}.{tenth}  none\n")
+  expect report.summary().contains(" in {whole}.{tenth} s: ")
+}

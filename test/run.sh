@@ -140,4 +140,4 @@ head -n 1 tablets.csv | sed 's/$/,spread_percent/' > slab.csv
 echo slab,50,50,50,0,62,0 >> slab.csv
 printf 'product,tablets,bottles\nslab,9223372036854775807,142107\nslab,1,1\n' > vast.csv
 expect_exit 1 "$PROGRAM" tune slab.csv vast.csv --samples 64 --slow 1 --poll 100ms --seed 3
-expect_text out ' 139874033.5  1833336971924417'
+expect_text out ' 139874033.5  183333697192441777444197192205705.0 '
