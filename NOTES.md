@@ -18,9 +18,10 @@
 12. Each trial's figures are those that `fill` gives on just that product's orders, whatever else is tried.
 13. No bottle is filled on another product's settings.
 14. A failed or unfinished calibration is never used for any bottle.
-15. A run that orders only one product prints exactly what it did when the counter kept just one calibration.
+15. A run that orders only one product prints exactly what it did when the counter kept just one calibration, apart from rule 18's rounding.
 16. No run changes the file of sizes or the file of orders.
 17. Every trial's cost is exactly its seconds, plus its reviews, plus README.md's charge for its short bottles, however large that is.
+18. Every printed time or cost is the true one to the nearest tenth, with a half going up.
 
 ## Other rules
 - Each product's calibration is remembered until the run ends, however many there are, and even if the bottle that learned it goes for review. That product's later bottles skip learning, whatever came in between. Each of `tune`'s trials, and each seed of a check, is a run of its own.

@@ -72,8 +72,22 @@ pub fn Report.is_all_good(self) -> Bool {
 
 fn Report.number(self, text: Str) -> Text { text.pad_start(@number_width) }
 
+// Words a time or a cost, to the nearest tenth of a second.
 pub fn seconds(micros: Integer) -> Text {
-  ((micros.to_float() else panic("a cost has under 200 bits")) / 1e6).to_fixed(1)
+  require not micros.negative
+
+  var digits = nearest_tenths(micros).decimal().pad_start(2, '0')
+  digits.insert(digits.size - 1, ".")
+  digits
+}
+
+fn nearest_tenths(micros: Integer) -> Integer {
+  // An exact half goes up.
+  claim if not micros.negative {
+    -50_000 <= micros.value() - result.value() * 100_000 < 50_000
+  }
+
+  micros.div_rounded(Integer.from_int(100_000), :half_up) else never
 }
 
 table noun(doubt: Doubt) -> Str {
