@@ -1,8 +1,5 @@
 # Notes
 
-## Open questions
-- Should two products with exactly the same length, width and thickness share a calibration? The ticket "Don't learn the same tablets over again" skips learning for tablets of a size that has been learned. But SPEC.md says that calibration from one product is never used for another (rule 4), and the ticket doesn't lift that. So for now they don't share: each is learned once, and then remembered. Sharing would save one learning for each such product in a run, and needs the owner to change that sentence of SPEC.md.
-
 ## Rules that must always hold
 1. A bottle passes only when its count equals the order and no shadow was doubtful.
 2. A suspected fragment sends the bottle for review, and is never counted as a tablet.
@@ -24,7 +21,7 @@
 18. Every printed time or cost is the true one to the nearest tenth, with a half going up.
 
 ## Other rules
-- Each product's calibration is remembered until the run ends, however many there are, and even if the bottle that learned it goes for review. That product's later bottles skip learning, whatever came in between. Each of `tune`'s trials, and each seed of a check, is a run of its own.
+- Each product's calibration is remembered until the run ends, however many there are, and even if it's an unlucky one or the bottle that learned it goes for review. That product's later bottles skip learning, whatever came in between. Each of `tune`'s trials, and each seed of a check, is a run of its own.
 - Names that differ in any way but surrounding spaces are different products, and are learned separately, whatever their sizes.
 - A calibration that fails, or that an overflow cuts short, leaves nothing to remember, and the others stay. An overflow doesn't cut it short if all the samples were queued before the first edge was lost.
 - Learning takes the median shadow. It fails unless two thirds of the samples match that, and its duration is within 15% of what the product's length predicts. The bottle then goes for review empty, and that product's next one tries again.
@@ -38,7 +35,7 @@
 - Held tablets go back to stock, and never into the next bottle.
 - Shutting the gate cancels an opening that's still to come. An overflow just after learning relies on that.
 - The tray runs at up to 400 mm/s, and the chance of touching goes with the square of its speed. Pieces pass the beams at 1 m/s, give or take 2%, and the gate is 60 mm below. These figures are in src/machine.stet and src/sim.
-- Every file is checked before any bottle is filled. An unknown or missing column, or a product that's listed twice among the sizes or the settings, is refused. A full header with no rows is accepted.
+- Every file is checked before any bottle is filled. An unknown or missing column, or a product that's listed twice among the sizes or the settings, is refused. A full header with no rows is accepted, and a file needs no final newline.
 
 ### Tuning
 - Each list is sorted and loses its repeats. Products are tried in the order in which they're first ordered. Fast varies slowest, then slow, slow-at and tolerance, and combinations with slow above fast are skipped.
