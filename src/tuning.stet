@@ -43,6 +43,7 @@ pub fn tune(all_orders: [Order], search: Search, seed: Int) -> List<Tuning> {
     every trial in product.trials { trial.totals == fill_rows(rows, trial.settings, seed) }
   }
 
+  // Every trial's cost includes the charge for its short bottles.
   claim every product in result {
     every trial in product.trials {
       trial.cost.value() == true_cost(trial.totals, search.review_time)
@@ -148,7 +149,9 @@ fn choose(edit trials: List<Trial>, rows: [Order], seed: Int, check: CheckCount)
 
   var candidates =
     List.filled_by(trials.size, line => line).filter(line => trials[line].rating is :unchecked)
-  candidates.sort_with((a, b) => (trials[a].cost.compare(trials[b].cost), a) < (0, b))
+
+  // The sort is stable, so a tie goes to the earlier line.
+  candidates.sort_with((a, b) => trials[a].cost.compare(trials[b].cost) < 0)
   for line in candidates {
     if survives_check(rows, trials[line].settings, seed, check) {
       trials[line].rating = :chosen
