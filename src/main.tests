@@ -1,13 +1,24 @@
 // These tests run the real main on a simulated machine.
 import server/scenarios { CommandResult, check_all_or_nothing, read_file, run_command, write_file }
 
+// Every test draws on these sizes.
 const tablets_csv = """
-  product,length_mm,width_mm,thickness_mm,touching_percent,broken_percent
-  sound,7,7,3,0,0
-  crushed,7,7,3,0,100
-  brittle,7,7,3,0,10
+  product,length_mm,width_mm,thickness_mm,spread_percent,touching_percent,broken_percent
+  sound,7,7,3,2,0,0
+  brittle,7,7,3,2,0,10
+  crushed,7,7,3,2,0,100
+  aspirin 75,7,7,3,2,10,0.1
+  twin,7,7,3,2,10,0.1
+  folic acid,7,7,3.01,2,10,0.1
+  metformin 500,17.5,8,6,2,25,0.1
+  caplet,17.5,8,6,2,10,0
+  calcium chew,16,16,5,3,10,4
+  iron 65,9,9,4,2,10,30
+  crumbs,9,9,4,2,10,60
+  powder,9,9,4,2,10,90
   """
 
+// Runs `scene` on a machine that has those sizes in the file t, and these orders in the file o.
 fn with_orders(rows: Str, scene: fn()) {
   scenarios.run(main, autostart: false, files: [("t", tablets_csv)], () => {
     write_file("o", "product,tablets,bottles\n{rows}")
@@ -24,7 +35,7 @@ fn bottle_lines(output: Str) -> List<Text> {
   })
 }
 
-fn refusal(message: Str) -> CommandResult {
+fn refused_with(message: Str) -> CommandResult {
   CommandResult { exit_code: 2, stderr: "tablet-counter: {message}\n" }
 }
 
@@ -96,31 +107,16 @@ test "the settings and the seed reach the machine" with scenarios {
 
 test "a mistake stops the run before any bottle is filled" with scenarios {
   with_orders("sound,5,1\nother,5,1", () => {
-    expect run_command("fill t o") == refusal(`"o": no sizes were given for other, on line 3`)
-    expect run_command("fill x o") == refusal(`"x": no such file or folder`)
-    expect run_command("fill t o --slow 90") == refusal("--slow is above --fast (see --help)")
+    expect run_command("fill t o") == refused_with(`"o": no sizes were given for other, on line 3`)
+    expect run_command("fill x o") == refused_with(`"x": no such file or folder`)
+    expect run_command("fill t o --slow 90") == refused_with("--slow is above --fast (see --help)")
   })
 }
-
-const pharmacy_csv = """
-  product,length_mm,width_mm,thickness_mm,spread_percent,touching_percent,broken_percent
-  aspirin 75,7,7,3,2,10,0.1
-  metformin 500,17.5,8,6,2,25,0.1
-  calcium chew,16,16,5,3,10,4
-  crumbs,9,9,4,2,10,60
-  """
 
 const mixed_orders = "metformin 500,56,2\naspirin 75,28,1\ncalcium chew,30,1\nmetformin 500,28,1"
 
-fn with_pharmacy_orders(rows: Str, scene: fn()) {
-  with_orders(rows, () => {
-    write_file("t", pharmacy_csv)
-    scene()
-  })
-}
-
 test "a handwritten settings file is completed from the command line" with scenarios {
-  with_pharmacy_orders(mixed_orders, () => {
+  with_orders(mixed_orders, () => {
     write_file("s", "slow,product,fast\n,metformin 500,60\n30,aspirin 75,\n")
     stdout = """
       bottle  product         order   count  verdict  actual  broken    held   seconds  doubts
@@ -160,16 +156,16 @@ test "each bottle goes as it would if its product's settings were on the command
 
 test "a mistake in the settings file is refused, even for a product that isn't ordered"
     with scenarios {
-  with_pharmacy_orders(each(mixed_orders, "aspirin 75,28,1"), () => {
+  with_orders(each(mixed_orders, "aspirin 75,28,1"), () => {
     write_file("s", "product,fast\naspirin 75,90\nmetformin 500,25\n")
     expect run_command("fill t o --settings s --slow 30")
-      == refusal(`"s": slow (30) is above fast (25), on line 3`)
-    expect run_command("fill t o --settings x") == refusal(`"x": no such file or folder`)
+      == refused_with(`"s": slow (30) is above fast (25), on line 3`)
+    expect run_command("fill t o --settings x") == refused_with(`"x": no such file or folder`)
   })
 }
 
 test "each product is tuned on all of its rows" with scenarios {
-  with_pharmacy_orders("metformin 500,56,3\naspirin 75,28,3\nmetformin 500,28,2", () => {
+  with_orders("metformin 500,56,3\naspirin 75,28,3\nmetformin 500,28,2", () => {
     stdout = """
       product        fast  slow  slow-at  tolerance  passed  wrong  review  seconds   cost  result
       metformin 500    60    20        2         12       5      0       0     34.4   34.4  chosen
@@ -190,7 +186,7 @@ test "each product is tuned on all of its rows" with scenarios {
 }
 
 test "unsafe settings are passed over, and a product with no choice fails the run" with scenarios {
-  with_pharmacy_orders("calcium chew,30,8\ncrumbs,30,2", () => {
+  with_orders("calcium chew,30,8\ncrumbs,30,2", () => {
     stdout = """
       product       fast  slow  slow-at  tolerance  passed  wrong  review  seconds   cost  result
       calcium chew    80    20        6         12       1      0       7     38.0  458.0  chosen
@@ -210,7 +206,7 @@ test "unsafe settings are passed over, and a product with no choice fails the ru
 }
 
 test "with no check, the cheapest safe trial is chosen" with scenarios {
-  with_pharmacy_orders("calcium chew,30,8", () => {
+  with_orders("calcium chew,30,8", () => {
     stdout = """
       product       fast  slow  slow-at  tolerance  passed  wrong  review  seconds   cost  result
       calcium chew    80    20        6         12       1      0       7     37.8  457.8  -
@@ -226,7 +222,7 @@ test "with no check, the cheapest safe trial is chosen" with scenarios {
 }
 
 test "quick reviews favor a fast tray" with scenarios {
-  with_pharmacy_orders("metformin 500,56,6", () => {
+  with_orders("metformin 500,56,6", () => {
     stdout = """
       product        fast  slow  slow-at  tolerance  passed  wrong  review  seconds   cost  result
       metformin 500    15    10        6         12       6      0       0    174.0  174.0  -
@@ -285,11 +281,11 @@ test "each trial's figures are fill's, on just that product's rows" (
 
 test "a mistake stops the run before any trial" with scenarios {
   with_orders("sound,5,1\nother,5,1", () => {
-    expect run_command("tune t o") == refusal(`"o": no sizes were given for other, on line 3`)
+    expect run_command("tune t o") == refused_with(`"o": no sizes were given for other, on line 3`)
     expect run_command("tune t o --fast 10,15 --slow 20,30")
-      == refusal("every --slow is above every --fast (see --help)")
+      == refused_with("every --slow is above every --fast (see --help)")
     expect run_command("tune t o --slow-at 1,,2")
-      == refusal("--slow-at has to be integers with commas between them (see --help)")
+      == refused_with("--slow-at has to be integers with commas between them (see --help)")
   })
 }
 
@@ -300,14 +296,14 @@ test "a check may reach the largest seed, but not go past it" with scenarios {
     expect run_command("tune t o --seed={Int.min_value()}").exit_code == 0
     expect run_command("fill t o --seed {Int.max_value()}").exit_code == 0
     expect run_command("--seed {Int.max_value() - 19} tune t o")
-      == refusal("--seed plus --check is above the largest seed (see --help)")
+      == refused_with("--seed plus --check is above the largest seed (see --help)")
   })
 }
 
 const settings_header = "product,fast,slow,slow_at,tolerance\n"
 
 test "the choices are saved, and then filled with" with scenarios {
-  with_pharmacy_orders("metformin 500,56,3\naspirin 75,28,3\nmetformin 500,28,2", () => {
+  with_orders("metformin 500,56,3\naspirin 75,28,3\nmetformin 500,28,2", () => {
     command = "tune t o --fast 100,60,100 --slow-at 4,2"
     expect run_command("{command} --save s") == run_command(command)
     expect read_file("s") == "{settings_header}metformin 500,60,20,2,12\naspirin 75,100,20,2,12\n"
@@ -331,7 +327,7 @@ test "the choices are saved, and then filled with" with scenarios {
 
 test "neither unsafe settings nor a product with no choice is saved, and old rows go"
     with scenarios {
-  with_pharmacy_orders("crumbs,30,2\ncalcium chew,30,8", () => {
+  with_orders("crumbs,30,2\ncalcium chew,30,8", () => {
     write_file("s", "{settings_header}crumbs,80,20,6,45\n")
     expect run_command("tune t o --tolerance 45,30,20,12 --save s").exit_code == 1
     expect read_file("s") == "{settings_header}calcium chew,80,20,6,12\n"
@@ -365,28 +361,12 @@ test "the file is replaced whole or not at all" with scenarios {
   })
 }
 
-const prescribed_csv = """
-  product,length_mm,width_mm,thickness_mm,spread_percent,touching_percent,broken_percent
-  aspirin 75,7,7,3,2,10,0.1
-  metformin 500,17.5,8,6,2,25,0.1
-  calcium chew,16,16,5,3,10,4
-  iron 65,9,9,4,2,10,30
-  folic acid,7,7,3.01,2,10,0.1
-  """
-
-fn with_prescriptions(rows: [Str], scene: fn()) {
-  with_orders(rows.join("\n"), () => {
-    write_file("t", prescribed_csv)
-    scene()
-  })
-}
-
 test "a product that comes back isn't learned again" with scenarios {
   rows: [Str] = [
     "aspirin 75,28,1", "metformin 500,56,1", "calcium chew,10,1", "aspirin 75,14,2",
     "calcium chew,10,1", "metformin 500,28,1",
   ]
-  with_prescriptions(rows, () => {
+  with_orders(rows.join("\n"), () => {
     stdout = """
       bottle  product         order   count  verdict  actual  broken    held   seconds  doubts
            1  aspirin 75         28      28  pass         28       0      15       4.6  none
@@ -406,7 +386,7 @@ test "a product that comes back isn't learned again" with scenarios {
 
 test "a calibration is remembered though its bottle goes for review" with scenarios {
   rows: [Str] = ["calcium chew,30,1", "aspirin 75,28,1", "calcium chew,10,1"]
-  with_prescriptions(rows, () => {
+  with_orders(rows.join("\n"), () => {
     stdout = """
       bottle  product        order   count  verdict  actual  broken    held   seconds  doubts
            1  calcium chew      30      30  REVIEW       30       3      15       9.3  3 suspected fragments
@@ -425,7 +405,7 @@ test "a failed calibration is tried again, and the others stay" with scenarios {
     "aspirin 75,28,1", "iron 65,3,1", "aspirin 75,28,1", "iron 65,3,1", "aspirin 75,14,1",
     "iron 65,3,1",
   ]
-  with_prescriptions(rows, () => {
+  with_orders(rows.join("\n"), () => {
     stdout = """
       bottle  product      order   count  verdict  actual  broken    held   seconds  doubts
            1  aspirin 75      28      28  pass         28       0      15       4.7  none
@@ -445,7 +425,7 @@ test "a failed calibration is tried again, and the others stay" with scenarios {
 test "a calibration that an overflow cuts short is tried again, and the others stay"
     with scenarios {
   rows: [Str] = ["aspirin 75,28,1", "metformin 500,10,1", "aspirin 75,4,1", "metformin 500,10,1"]
-  with_prescriptions(rows, () => {
+  with_orders(rows.join("\n"), () => {
     stdout = """
       bottle  product         order   count  verdict  actual  broken    held   seconds  doubts
            1  aspirin 75         28       0  REVIEW        0       0       6       1.5  28 short, 1 garbled shadow, 1 queue overflow
@@ -462,7 +442,7 @@ test "a calibration that an overflow cuts short is tried again, and the others s
 
 test "sizes that differ by 0.01 mm are learned separately" with scenarios {
   rows: [Str] = ["aspirin 75,28,1", "folic acid,28,1", "aspirin 75,28,1", "folic acid,28,1"]
-  with_prescriptions(rows, () => {
+  with_orders(rows.join("\n"), () => {
     stdout = """
       bottle  product      order   count  verdict  actual  broken    held   seconds  doubts
            1  aspirin 75      28      28  pass         28       0      15       4.6  none
@@ -479,7 +459,7 @@ test "sizes that differ by 0.01 mm are learned separately" with scenarios {
 
 test "a product that comes back has its own settings and its own calibration" with scenarios {
   rows: [Str] = ["metformin 500,56,1", "aspirin 75,28,1", "metformin 500,28,1", "aspirin 75,28,1"]
-  with_prescriptions(rows, () => {
+  with_orders(rows.join("\n"), () => {
     write_file(
       "s",
       "product,fast,slow,slow_at,tolerance\nmetformin 500,60,,2,\naspirin 75,,30,,10\n",
@@ -500,7 +480,7 @@ test "a product that comes back has its own settings and its own calibration" wi
 
 test "no calibration carries over between trials or checks" with scenarios {
   rows: [Str] = ["metformin 500,56,1", "aspirin 75,28,1", "metformin 500,28,1", "aspirin 75,28,1"]
-  with_prescriptions(rows, () => {
+  with_orders(rows.join("\n"), () => {
     stdout = """
       product        fast  slow  slow-at  tolerance  passed  wrong  review  seconds  cost  result
       metformin 500    80    20        6         12       2      0       0     15.5  15.5  -
@@ -517,36 +497,20 @@ test "no calibration carries over between trials or checks" with scenarios {
 }
 
 test "two products of the same size never share a calibration" with scenarios {
-  with_prescriptions(["aspirin 75,28,1", "twin,28,1", "aspirin 75,28,1", "twin,28,1"], () => {
-    write_file("t", "{prescribed_csv}\ntwin,7,7,3,2,10,0.1")
+  with_orders("aspirin 75,28,1\ntwin,28,1\naspirin 75,28,1\ntwin,28,1", () => {
     lines = run_command("fill t o").stdout.replace("aspirin 75", "aspirin").lines()
     held = lines[1..=4].map(line => line.words().list()[7])
     expect held == ["15", "15", "0", "0"]
   })
 }
 
-const tuned_csv = """
-  product,length_mm,width_mm,thickness_mm,spread_percent,touching_percent,broken_percent
-  aspirin 75,7,7,3,2,10,0.1
-  metformin 500,17.5,8,6,2,25,0.1
-  iron 65,9,9,4,2,10,30
-  a,17.5,8,6,2,10,0
-  crumbs,9,9,4,2,10,90
-  """
-
-fn with_tuned_orders(rows: Str, scene: fn()) {
-  with_orders(rows, () => {
-    write_file("t", tuned_csv)
-    scene()
-  })
-}
-
 test "saving to an input is refused, and both inputs can still be filled from" with scenarios {
-  with_tuned_orders("aspirin 75,28,2", () => {
+  with_orders("aspirin 75,28,2", () => {
     write_file("old/note.txt", "kept\n")
-    expect run_command("tune t o --save o") == refusal(`"o": --save would replace the input "o"`)
+    expect run_command("tune t o --save o")
+      == refused_with(`"o": --save would replace the input "o"`)
     expect run_command("tune t o --save old/../t")
-      == refusal(`"old/../t": --save would replace the input "t"`)
+      == refused_with(`"old/../t": --save would replace the input "t"`)
     stdout = """
       bottle  product      order   count  verdict  actual  broken    held   seconds  doubts
            1  aspirin 75      28      28  pass         28       0      15       4.6  none
@@ -560,12 +524,12 @@ test "saving to an input is refused, and both inputs can still be filled from" w
 }
 
 test "settings that give up early pay for the tablets that they leave unfilled" with scenarios {
-  with_tuned_orders("a,1000,20", () => {
+  with_orders("caplet,1000,20", () => {
     stdout = """
       product  fast  slow  slow-at  tolerance  passed  wrong  review  seconds    cost  result
-      a          60    20        6         12      19      0       1   2264.5  2324.5  -
-      a          80    20        6         12      14      0       6   1690.2  2050.2  chosen
-      a         100    20        6         12       1      0      19    414.8  2505.1  -
+      caplet     60    20        6         12      19      0       1   2264.5  2324.5  -
+      caplet     80    20        6         12      14      0       6   1690.2  2050.2  chosen
+      caplet    100    20        6         12       1      0      19    414.8  2505.1  -
 
       1 product: 1 tuned, 0 with no choice
 
@@ -576,11 +540,11 @@ test "settings that give up early pay for the tablets that they leave unfilled" 
 }
 
 test "a failed calibration's bottle is charged for too, unless nothing was counted" with scenarios {
-  with_tuned_orders("iron 65,3,3\ncrumbs,28,2\naspirin 75,28,1", () => {
+  with_orders("iron 65,3,3\npowder,28,2\naspirin 75,28,1", () => {
     stdout = """
       product     fast  slow  slow-at  tolerance  passed  wrong  review  seconds  cost  result
       iron 65       80    20        6         12       2      0       1      7.5  21.3  chosen
-      crumbs        80    20        6         12       0      0       2      4.6  24.6  nothing passed
+      powder        80    20        6         12       0      0       2      4.6  24.6  nothing passed
       aspirin 75    80    20        6         12       1      0       0      4.4   4.4  chosen
 
       3 products: 2 tuned, 1 with no choice
@@ -617,7 +581,8 @@ test "any option that's given twice is refused, even with the same value" with s
         write_file("s", settings_header)
         once = "{command} t o {name} {value}"
         for again in ["{name} {value}", "{name}={value}"] {
-          expect run_command("{once} {again}") == refusal("{name} was given twice (see --help)")
+          expect run_command("{once} {again}")
+            == refused_with("{name} was given twice (see --help)")
           expect read_file("s") == settings_header
         }
 
@@ -628,18 +593,18 @@ test "any option that's given twice is refused, even with the same value" with s
 }
 
 test "a second list or seed is refused, but a repeat inside one list isn't" with scenarios {
-  with_tuned_orders("aspirin 75,28,1", () => {
+  with_orders("aspirin 75,28,1", () => {
     expect run_command("tune t o --fast 60 --save s --fast 80")
-      == refusal("--fast was given twice (see --help)")
+      == refused_with("--fast was given twice (see --help)")
     expect read_file("s") is none
     expect run_command("--seed 1 {each("fill", "tune")} t o --seed 2")
-      == refusal("--seed was given twice (see --help)")
+      == refused_with("--seed was given twice (see --help)")
     expect run_command("tune t o --fast 60,60") == run_command("tune t o --fast 60")
   })
 }
 
 test "a trial's seconds and its cost both round a half up" with scenarios {
-  with_tuned_orders("metformin 500,56,1\nmetformin 500,28,1", () => {
+  with_orders("metformin 500,56,1\nmetformin 500,28,1", () => {
     stdout = """
       product        fast  slow  slow-at  tolerance  passed  wrong  review  seconds  cost  result
       metformin 500    80    20        6         12       1      0       1     15.5  75.5  chosen
@@ -652,7 +617,7 @@ test "a trial's seconds and its cost both round a half up" with scenarios {
 }
 
 test "a bottle's seconds and the total round a half up, even with one product" with scenarios {
-  with_tuned_orders("aspirin 75,28,3", () => {
+  with_orders("aspirin 75,28,3", () => {
     stdout = """
       bottle  product      order   count  verdict  actual  broken    held   seconds  doubts
            1  aspirin 75      28      28  pass         28       0      17       4.6  none
