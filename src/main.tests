@@ -8,7 +8,7 @@ const tablets_csv = """
   brittle,7,7,3,2,0,10
   crushed,7,7,3,2,0,100
   aspirin 75,7,7,3,2,10,0.1
-  twin,7,7,3,2,10,0.1
+  aspirin twin,7,7,3,2,10,0.1
   folic acid,7,7,3.01,2,10,0.1
   metformin 500,17.5,8,6,2,25,0.1
   caplet,17.5,8,6,2,10,0

@@ -20,6 +20,20 @@ test "a mistake stops the run before any trial" with scenarios {
   })
 }
 
+test "a misspelled column is refused, and doesn't get its default" with scenarios {
+  with_orders("aspirin 75,28,1", () => {
+    write_file("t", "product,length_mm,width_mm,thickness_mm,broken\naspirin 75,7,7,3,5\n")
+    expect run_command("fill t o") == refused_with(`"t": unknown column "broken", on line 1`)
+  })
+}
+
+test "a name in another case is another product" with scenarios {
+  with_orders("aspirin 75,28,1\nAspirin 75,28,1", () => {
+    expect run_command("fill t o")
+      == refused_with(`"o": no sizes were given for Aspirin 75, on line 3`)
+  })
+}
+
 test "a mistake in the settings file is refused, even for a product that isn't ordered"
     with scenarios {
   with_orders(each(mixed_orders, "aspirin 75,28,1"), () => {

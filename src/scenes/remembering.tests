@@ -94,10 +94,18 @@ test "a product that can't be learned doesn't borrow the last one's calibration"
 }
 
 test "two products of the same size never share a calibration" with scenarios {
-  with_orders("aspirin 75,28,1\ntwin,28,1\naspirin 75,28,1\ntwin,28,1", () => {
-    lines = run_command("fill t o").stdout.replace("aspirin 75", "aspirin").lines()
-    held = lines[1..=4].map(line => line.words().list()[7])
-    expect held == ["15", "15", "0", "0"]
+  with_orders("aspirin 75,28,1\naspirin twin,28,1\naspirin 75,14,1\naspirin twin,14,1", () => {
+    stdout = """
+      bottle  product        order   count  verdict  actual  broken    held   seconds  doubts
+           1  aspirin 75        28      28  pass         28       0      15       4.6  none
+           2  aspirin twin      28      28  pass         28       0      15       4.7  none
+           3  aspirin 75        14      14  pass         14       0       0       1.4  none
+           4  aspirin twin      14      14  pass         14       0       0       1.5  none
+
+      4 bottles in 12.2 s: 4 passed (0 wrongly), 0 for review
+
+      """
+    expect run_command("fill t o") == CommandResult { exit_code: 0, stdout }
   })
 }
 

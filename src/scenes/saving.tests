@@ -53,6 +53,22 @@ test "a save that fails gives 3, and the table is still printed" with scenarios 
   })
 }
 
+test "a choice that can't be saved is still shown as chosen" with scenarios {
+  with_orders("aspirin 75,28,2", () => {
+    stderr =
+      "tablet-counter: the output is incomplete: \"nowhere/best.csv\": no such file or folder\n"
+    stdout = """
+      product     fast  slow  slow-at  tolerance  passed  wrong  review  seconds  cost  result
+      aspirin 75    80    20        6         12       2      0       0      6.5   6.5  chosen
+
+      1 product: 1 tuned, 0 with no choice
+
+      """
+    expect run_command("tune t o --save nowhere/best.csv")
+      == CommandResult { exit_code: 3, stdout, stderr }
+  })
+}
+
 test "a refusal saves nothing" with scenarios {
   with_orders("sound,5,1", () => {
     write_file("s", "old")

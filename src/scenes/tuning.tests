@@ -84,6 +84,23 @@ test "unsafe settings are passed over, and a product with no choice fails the ru
   })
 }
 
+test "a product whose trials all fail their checks has no choice" with scenarios {
+  with_orders("aspirin 75,7,2\ncalcium chew,10,2", () => {
+    stdout = """
+      product       fast  slow  slow-at  tolerance  passed  wrong  review  seconds  cost  result
+      aspirin 75      80    20       20         45       2      0       0      5.7   5.7  chosen
+      aspirin 75      80    20       30         45       2      0       0      5.7   5.7  -
+      calcium chew    80    20       20         45       2      0       0     12.0  12.0  failed check
+      calcium chew    80    20       30         45       2      0       0     12.0  12.0  failed check
+
+      2 products: 1 tuned, 1 with no choice
+
+      """
+    expect run_command("tune t o --slow-at 30,20 --tolerance 45 --seed 2")
+      == CommandResult { exit_code: 1, stdout }
+  })
+}
+
 test "with no check, the cheapest safe trial is chosen" with scenarios {
   with_orders("calcium chew,30,8", () => {
     stdout = """
