@@ -4,75 +4,15 @@ import cli
 import io
 import system
 import ./bench { Bench }
-import ./orders { Catalog, Order, read_catalog, read_orders }
+import ./inputs { BadFile, InputFiles, load_settings }
+import ./options { Options }
+import ./orders { Order }
 import ./report { Report }
 import ./search { Search }
 import ./settings { Settings }
-import ./settings_file { ProductSettings, read_settings }
+import ./settings_file { ProductSettings }
 import ./tuning { Tuning, choices, tune }
 import ./tuning_report
-
-// Tries a tablet counter's settings on a simulated machine.
-data Options {
-  seed: Int = 1,  // the same seed and settings repeat a run exactly
-  command: Command,
-} where command.has_room_after(seed), "--seed plus --check is above the largest seed"
-
-type Command =
-  // fill the bottles, and print each one's count and doubts
-  | fill(tablets: cli.File, orders: cli.File, Settings, FillFiles)
-  // try every combination of the listed settings, and choose each product's best
-  | tune(tablets: cli.File, orders: cli.File, Search, TuneFiles)
-
-data FillFiles {
-  settings: cli.File?,  // give each product the settings in its row of this file
-}
-
-data TuneFiles {
-  save: cli.File?,  // also write the choices to this file, for fill --settings
-}
-
-Options is cli.Cli { command as "COMMAND" }
-FillFiles is cli.Cli { settings as "--settings FILE" }
-TuneFiles is cli.Cli { save as "--save FILE" }
-
-fn Command.has_room_after(self, seed: Int) -> Bool {
-  match self {
-    :fill(_, _, _, _) => true
-    :tune(_, _, search, _) => seed <= Int.max_value() - search.check
-  }
-}
-
-data BadFile { name: Text, reason: Text }
-
-BadFile is Shown {
-  fn text(self) -> Text { "\"{@name}\": {@reason}" }
-}
-
-fn parse_file<T: Owned, E: Shown>(file: cli.File, parse: fn(Str) -> T fails E) -> T {
-  text = io.read_text(file.path())
-  parse(text) catch e { fail BadFile { name: file.text(), reason: "{e}" } }
-}
-
-fn load(tablets_file: cli.File, orders_file: cli.File) -> (Catalog, List<Order>) {
-  catalog = parse_file(tablets_file, text => read_catalog(text))
-  all_orders = parse_file(orders_file, text => read_orders(text, catalog))
-  (catalog, all_orders)
-}
-
-fn load_settings(file: cli.File?, catalog: Catalog, common: Settings) -> ProductSettings {
-  claim if file is none {
-    succeeds and result.common == common and result.own.is_empty()
-  }
-
-  claim before read_settings(_, _, fallback) { fallback == common }
-  claim if file is not none and succeeds {
-    last read_settings returned found and identical(found, result)
-  }
-
-  given = file else return ProductSettings { common }
-  parse_file(given, text => read_settings(text, catalog, common))
-}
 
 // Returns whether every bottle passed, and deserved to.
 fn fill_all(all_orders: [Order], all_settings: ProductSettings, seed: Int) -> Bool {
@@ -130,15 +70,12 @@ fn print_help(lines: [LogLine]) -> u8 {
   0
 }
 
-fn run_fill(
-  tablets_file: cli.File,
-  orders_file: cli.File,
-  settings_csv: cli.File?,
-  common: Settings,
-  seed: Int,
-) -> u8 {
-  claim if load failed _ or load_settings failed _ { result == 2 and fill_all never called }
-  claim after load returned (_, all_orders) {
+fn run_fill(inputs: InputFiles, settings_csv: cli.File?, common: Settings, seed: Int) -> u8 {
+  claim if InputFiles.load failed _ or load_settings failed _ {
+    result == 2 and fill_all never called
+  }
+
+  claim after InputFiles.load returned (_, all_orders) {
     fill_all(all_orders) called or load_settings failed _
   }
 
@@ -156,7 +93,7 @@ fn run_fill(
   claim if fill_all returned false { result == 1 }
   claim if fill_all failed _ { result == 3 }
 
-  (catalog, all_orders) = load(tablets_file, orders_file) catch e { return report_error(2, "{e}") }
+  (catalog, all_orders) = inputs.load() catch e { return report_error(2, "{e}") }
   all_settings = load_settings(settings_csv, catalog, common) catch e {
     return report_error(2, "{e}")
   }
@@ -167,37 +104,32 @@ fn run_fill(
 }
 
 // Fails with a BadFile if `path` is one of the inputs, or with an io.Error if that can't be told.
-fn check_save_path(path: Path, inputs: [cli.File]) {
-  for input in inputs {
+fn check_save_path(path: Path, inputs: InputFiles) {
+  for input in [inputs.tablets, inputs.orders] {
     if io.is_same_file(path, input.path()) {
       fail BadFile { name: "{path}", reason: "--save would replace the input \"{input.text()}\"" }
     }
   }
 }
 
-fn save_choices(path: Path, inputs: [cli.File], tunings: [Tuning]) {
+fn save_choices(path: Path, inputs: InputFiles, tunings: [Tuning]) {
   check_save_path(path, inputs)  // The path may lead somewhere else than it did before tuning.
   io.save(path, settings_file.format(choices(tunings)))
 }
 
-fn run_tune(
-  tablets_file: cli.File,
-  orders_file: cli.File,
-  save_path: Path?,
-  search: Search,
-  seed: Int,
-) -> u8 {
+fn run_tune(inputs: InputFiles, save_path: Path?, search: Search, seed: Int) -> u8 {
   proved require seed + search.check <= Int.max_value()
 
-  claim if load failed _ { result == 2 and tune never called and io.save never called }
+  claim if InputFiles.load failed _ { result == 2 and tune never called and io.save never called }
 
   // Saving to an input is refused before anything is tried, and no other path is.
   claim before tune(_, _, _) { io.is_same_file never returned true }
-  claim load called or io.is_same_file returned true
-  claim load called or (result == 2 and io.save never called and io.with_stdout never called)
+  claim InputFiles.load called or io.is_same_file returned true
+  claim InputFiles.load called
+    or (result == 2 and io.save never called and io.with_stdout never called)
 
   claim before tune(tuned_orders, tried, first_seed) {
-    last load returned (_, loaded)
+    last InputFiles.load returned (_, loaded)
       and tuned_orders == loaded
       and tried == search
       and first_seed == seed
@@ -209,7 +141,7 @@ fn run_tune(
     last settings_file.format returned text and contents == text.bytes
   }
 
-  claim after load returned _ { tune called }
+  claim after InputFiles.load returned _ { tune called }
   claim if save_path is not none {
     after tune returned _ { io.save called or check_save_path failed _ }
   }
@@ -218,7 +150,6 @@ fn run_tune(
     result == 3 or result == if found.any(product => product.choice() is none) { 1 } else { 0 }
   }
 
-  inputs = [tablets_file, orders_file]
   if save_path is some(path) {
     // A path that can't be looked at is a failed save, which is reported after tuning.
     check_save_path(path, inputs) catch e {
@@ -226,7 +157,7 @@ fn run_tune(
     }
   }
 
-  (_, all_orders) = load(tablets_file, orders_file) catch e { return report_error(2, "{e}") }
+  (_, all_orders) = inputs.load() catch e { return report_error(2, "{e}") }
   tunings = tune(all_orders, search, seed)
   var exit_code: u8 = if tunings.all(product => product.choice() is not none) { 0 } else { 1 }
 
@@ -268,9 +199,7 @@ fn main() -> u8 {
   }
 
   match options.command {
-    :fill(tablets_file, orders_file, common, files) =>
-      run_fill(tablets_file, orders_file, files.settings, common, options.seed)
-    :tune(tablets_file, orders_file, search, files) =>
-      run_tune(tablets_file, orders_file, files.save?.path(), search, options.seed)
+    :fill(inputs, common, files) => run_fill(inputs, files.settings, common, options.seed)
+    :tune(inputs, search, files) => run_tune(inputs, files.save?.path(), search, options.seed)
   }
 }
