@@ -10,9 +10,9 @@ pub data InputFiles { tablets: cli.File, orders: cli.File }
 
 pub InputFiles is cli.Cli { tablets as "TABLETS", orders as "ORDERS" }
 
-pub data BadFile { name: Text, reason: Text }
+data BadFile { name: Text, reason: Text }
 
-pub BadFile is Shown {
+BadFile is Shown {
   fn text(self) -> Text { "\"{@name}\": {@reason}" }
 }
 

@@ -4,14 +4,15 @@ import cli
 import io
 import system
 import ./bench { Bench }
-import ./inputs { BadFile, InputFiles, load_settings }
+import ./inputs { InputFiles, load_settings }
 import ./options { Options }
 import ./orders { Order }
 import ./report { Report }
+import ./saving { known_clash, save_choices }
 import ./search { Search }
 import ./settings { Settings }
 import ./settings_file { ProductSettings }
-import ./tuning { Tuning, choices, tune }
+import ./tuning { choices, tune }
 import ./tuning_report
 
 // Returns whether every bottle passed, and deserved to.
@@ -103,20 +104,6 @@ fn run_fill(inputs: InputFiles, settings_csv: cli.File?, common: Settings, seed:
   if is_all_good { 0 } else { 1 }
 }
 
-// Fails with a BadFile if `path` is one of the inputs, or with an io.Error if that can't be told.
-fn check_save_path(path: Path, inputs: InputFiles) {
-  for input in [inputs.tablets, inputs.orders] {
-    if io.is_same_file(path, input.path()) {
-      fail BadFile { name: "{path}", reason: "--save would replace the input \"{input.text()}\"" }
-    }
-  }
-}
-
-fn save_choices(path: Path, inputs: InputFiles, tunings: [Tuning]) {
-  check_save_path(path, inputs)  // The path may lead somewhere else than it did before tuning.
-  io.save(path, settings_file.format(choices(tunings)))
-}
-
 fn run_tune(inputs: InputFiles, save_path: Path?, search: Search, seed: Int) -> u8 {
   proved require seed + search.check <= Int.max_value()
 
@@ -143,18 +130,17 @@ fn run_tune(inputs: InputFiles, save_path: Path?, search: Search, seed: Int) -> 
 
   claim after InputFiles.load returned _ { tune called }
   claim if save_path is not none {
-    after tune returned _ { io.save called or check_save_path failed _ }
+    after tune returned _ {
+      io.save called or saving.find_clash returned some(_) or saving.find_clash failed _
+    }
   }
 
   claim every tune returned found {
     result == 3 or result == if found.any(product => product.choice() is none) { 1 } else { 0 }
   }
 
-  if save_path is some(path) {
-    // A path that can't be looked at is a failed save, which is reported after tuning.
-    check_save_path(path, inputs) catch e {
-      if e is BadFile(clash) { return report_error(2, "{clash}") }
-    }
+  if save_path is some(path) and known_clash(path, inputs) is some(clash) {
+    return report_error(2, "{clash}")
   }
 
   (_, all_orders) = inputs.load() catch e { return report_error(2, "{e}") }
