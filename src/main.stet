@@ -4,14 +4,16 @@ import cli
 import io
 import system
 import ./bench { Bench }
+import ./filling { fill_orders }
 import ./inputs { InputFiles, load_settings }
 import ./options { Options }
 import ./orders { Order }
-import ./report { Report }
+import ./report { Report, summary }
 import ./saving { known_clash, save_choices }
 import ./search { Search }
 import ./settings { Settings }
 import ./settings_file { ProductSettings }
+import ./totals { Totals }
 import ./tuning { choices, tune }
 import ./tuning_report
 
@@ -28,7 +30,7 @@ fn fill_all(all_orders: [Order], all_settings: ProductSettings, seed: Int) -> Bo
     Bench.fill.calls.size == all_orders.sum(order => order.bottles)
   }
 
-  claim Bench.new.calls.size == 1
+  claim Bench.new.calls.size <= 1 and (fails or Bench.new called)
   claim before Bench.new(first_seed) { first_seed == seed }
   claim before Bench.fill(_, settings, id, stock, tablets) {
     any order in all_orders {
@@ -39,20 +41,18 @@ fn fill_all(all_orders: [Order], all_settings: ProductSettings, seed: Int) -> Bo
     }
   }
 
-  var bench = Bench(seed), report = Report(all_orders)
+  report = Report(all_orders)
+  var totals = Totals()
   io.with_stdout(print => {
     print(report.heading())
-    for order in all_orders {
-      settings = all_settings.for_product(order.name)
-      for _ in 0..order.bottles {
-        print(report.add(order.name, bench.fill(settings, order.id, order.stock, order.tablets)))
-      }
-    }
+    totals = fill_orders(all_orders, all_settings, seed, (number, order, outcome) => {
+      print(report.line(number, order.name, outcome))
+    })
 
-    print(report.summary())
+    print(summary(totals))
   })
 
-  report.is_all_good()
+  totals.is_all_good()
 }
 
 fn report_error(exit_code: u8, message: Str) -> u8 {

@@ -6,11 +6,9 @@ import ./firmware/bottle { Bottle, Doubt }
 import ./orders { Order }
 import ./totals { Totals }
 
-pub type Report { name_width: Size, number_width: Size, totals: Totals = Totals() }
+pub type Report { name_width: Size, number_width: Size }
 
 pub fn Report.new(orders: [Order]) -> Report {
-  claim result.is_all_good()
-
   var name_width = "product".size, number_width = "bottle".size
   for order in orders {
     name_width = max(name_width, unicode.display_width(order.name))
@@ -35,19 +33,12 @@ pub fn Report.heading(self) -> Text {
   ].join("  ")
 }
 
-// Adds a bottle to the totals, and returns its line.
-pub fn Report.add(edit self, name: Str, outcome: Outcome) -> Text {
-  // One bad bottle spoils the run, and no later one makes up for it.
-  claim @is_all_good()
-    == ((old self).is_all_good() and outcome.bottle.passes() and not outcome.is_wrong_pass())
-
+pub fn Report.line(self, number: Int, name: Str, outcome: Outcome) -> Text {
   claim outcome.bottle.passes() or result.contains("REVIEW")
-
-  @totals.add(outcome)
 
   warning = if outcome.is_wrong_pass() { " (WRONGLY PASSED)" } else { "" }
   [
-    @number("{@totals.bottles}"),
+    @number("{number}"),
     unicode.pad_end(name, @name_width),
     @number("{outcome.bottle.ordered}"),
     @number("{outcome.bottle.count}"),
@@ -60,14 +51,10 @@ pub fn Report.add(edit self, name: Str, outcome: Outcome) -> Text {
   ].join("  ")
 }
 
-pub fn Report.summary(self) -> Text {
-  "\n{@totals.bottles.with_noun("bottle")} in {seconds(Integer.from_int(@totals.micros))} s: "
-    + "{@totals.passed.with_commas()} passed ({@totals.wrongly_passed.with_commas()} wrongly), "
-    + "{@totals.for_review().with_commas()} for review\n"
-}
-
-pub fn Report.is_all_good(self) -> Bool {
-  @totals.passed == @totals.bottles and @totals.wrongly_passed == 0
+pub fn summary(totals: Totals) -> Text {
+  "\n{totals.bottles.with_noun("bottle")} in {seconds(Integer.from_int(totals.micros))} s: "
+    + "{totals.passed.with_commas()} passed ({totals.wrongly_passed.with_commas()} wrongly), "
+    + "{totals.for_review().with_commas()} for review\n"
 }
 
 fn Report.number(self, text: Str) -> Text { text.pad_start(@number_width) }

@@ -7,6 +7,13 @@ fn counted(count: Size) -> Bottle {
   filled
 }
 
+// The line and the summary of a run that has just this bottle.
+fn report_alone(outcome: Outcome) -> (Text, Text) {
+  var totals = Totals()
+  totals.add(outcome)
+  (Report([]).line(1, "a", outcome), summary(totals))
+}
+
 test "a wrong count and each doubt are named" {
   expect describe_doubts(counted(2)) == "none" and describe_doubts(counted(3)) == "1 over"
   var filled = counted(1)
@@ -18,14 +25,17 @@ test "a wrong count and each doubt are named" {
 }
 
 test "a line for each bottle, and the totals" {
-  var report = Report([]), text = report.heading()
+  report = Report([])
+  var totals = Totals(), text = report.heading()
   for (count, fragments) in [(2, 0), (2, 1), (3, 0)] {
     truth = Truth { tablets: count, fragments, held: 4 }
-    text += report.add("é", Outcome { bottle: counted(count), truth, micros: 1_200_000 })
-    expect report.is_all_good() == (report.totals.bottles == 1)
+    outcome = Outcome { bottle: counted(count), truth, micros: 1_200_000 }
+    totals.add(outcome)
+    text += report.line(totals.bottles, "é", outcome)
+    expect totals.is_all_good() == (totals.bottles == 1)
   }
 
-  expect text + report.summary() == """
+  expect text + summary(totals) == """
     bottle  product   order   count  verdict  actual  broken    held   seconds  doubts
          1  é             2       2  pass          2       0       4       1.2  none
          2  é             2       2  pass          2       1       4       1.2  none (WRONGLY PASSED)
@@ -37,18 +47,19 @@ test "a line for each bottle, and the totals" {
 }
 
 test "an exact bottle with any one doubt is printed and totaled as for review" {
-  var report = Report([]), filled = counted(2)
+  var filled = counted(2)
   filled.raise(each(Doubt.all))
-  line = report.add("a", Outcome { bottle: filled, truth: Truth { tablets: 2 }, micros: 0 })
+  (line, last_line) =
+    report_alone(Outcome { bottle: filled, truth: Truth { tablets: 2 }, micros: 0 })
   expect line.words().list()[..6].join(" ") == "1 a 2 2 REVIEW 2"
-  expect report.summary() == "\n1 bottle in 0.0 s: 0 passed (0 wrongly), 1 for review\n"
+  expect last_line == "\n1 bottle in 0.0 s: 0 passed (0 wrongly), 1 for review\n"
 }
 
 test "the columns line up for a long name and a large order" {
   name = "metformin 500"
   catalog = read_catalog("product,length_mm,width_mm,thickness_mm\n{name},7,7,3")
-  var report = Report(read_orders("product,tablets\n{name},10000000", catalog))
-  line = report.add(name, Outcome { bottle: Bottle(10_000_000), truth: Truth {}, micros: 0 })
+  report = Report(read_orders("product,tablets\n{name},10000000", catalog))
+  line = report.line(1, name, Outcome { bottle: Bottle(10_000_000), truth: Truth {}, micros: 0 })
   expect line.find_bytes("REVIEW") == report.heading().find_bytes("verdict")
 }
 
@@ -61,8 +72,8 @@ test "a bottle's time and the total are printed to the nearest tenth, with a hal
 ) {
   (tenth, offset) = (each(0..10), each(drawn, -50_000, 49_999))
   micros = Size.of(Int(whole) * 1_000_000 + tenth * 100_000 + offset) else return
-  var report = Report([])
-  line = report.add("a", Outcome { bottle: counted(2), truth: Truth { tablets: 2 }, micros })
+  (line, last_line) =
+    report_alone(Outcome { bottle: counted(2), truth: Truth { tablets: 2 }, micros })
   expect line.ends_with(" {whole}.{tenth}  none\n")
-  expect report.summary().contains(" in {whole}.{tenth} s: ")
+  expect last_line.contains(" in {whole}.{tenth} s: ")
 }

@@ -12,9 +12,17 @@ pub type Totals {
   claim 0 <= @wrongly_passed <= @passed <= @bottles
   claim @micros >= 0 and @counted >= 0 and @missing >= 0
 
-pub fn Totals.new() -> Totals { Totals {} }
+pub fn Totals.new() -> Totals {
+  claim result.is_all_good()
+
+  Totals {}
+}
 
 pub fn Totals.add(edit self, outcome: Outcome) {
+  // One bad bottle spoils the run, and no later one makes up for it.
+  claim @is_all_good()
+    == ((old self).is_all_good() and outcome.bottle.passes() and not outcome.is_wrong_pass())
+
   @bottles += 1
   @passed += Int(outcome.bottle.passes())
   @wrongly_passed += Int(outcome.is_wrong_pass())
@@ -24,3 +32,5 @@ pub fn Totals.add(edit self, outcome: Outcome) {
 }
 
 pub fn Totals.for_review(self) -> Int { @bottles - @passed }
+
+pub fn Totals.is_all_good(self) -> Bool { @passed == @bottles and @wrongly_passed == 0 }

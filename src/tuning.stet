@@ -1,9 +1,11 @@
 // Tries each combination of settings on each product, and chooses the cheapest that seems safe.
 import big { Integer }
 import ./bench { Bench }
+import ./filling { adds_up_the_bottles, fill_orders }
 import ./orders { Order }
 import ./search { CheckCount, ReviewTime, Search }
 import ./settings { Settings }
+import ./settings_file { ProductSettings }
 import ./totals { Totals }
 
 pub type Rating = unsafe | nothing_passed | unchecked | failed_check | chosen
@@ -175,7 +177,7 @@ fn survives_check(rows: [Order], settings: Settings, seed: Int, check: CheckCoun
   true
 }
 
-// Does what `fill` does, with no report. The bench is new, so one run can't affect the next.
+// Does what `fill` does, with no report.
 fn fill_rows(rows: [Order], settings: Settings, seed: Int) -> Totals {
   claim (result.wrongly_passed == 0)
     == every Bench.fill returned outcome { not outcome.is_wrong_pass() }
@@ -190,27 +192,5 @@ fn fill_rows(rows: [Order], settings: Settings, seed: Int) -> Totals {
 
   claim adds_up_the_bottles(result)
 
-  var bench = Bench(seed), totals = Totals()
-  for at, order in rows {
-    invariant adds_up_the_bottles(totals)
-    invariant totals.bottles == rows[..at].sum(row => row.bottles)
-
-    for done in 0..order.bottles {
-      invariant adds_up_the_bottles(totals)
-      invariant totals.bottles == rows[..at].sum(row => row.bottles) + done
-
-      totals.add(bench.fill(settings, order.id, order.stock, order.tablets))
-    }
-  }
-
-  totals
-}
-
-// Whether the figures that a cost is worked out from are those of the bottles filled so far.
-spec fn adds_up_the_bottles(totals: Totals) -> Bool {
-  totals.bottles == Bench.fill.calls.size
-    and totals.passed == Bench.fill.calls.count(call => call.result?.bottle.passes() else false)
-    and totals.micros == Bench.fill.calls.sum(call => call.result?.micros else 0)
-    and totals.counted == Bench.fill.calls.sum(call => call.result?.bottle.count else 0)
-    and totals.missing == Bench.fill.calls.sum(call => call.result?.bottle.missing() else 0)
+  fill_orders(rows, ProductSettings { common: settings }, seed, (_, _, _) => {})
 }
