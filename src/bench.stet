@@ -62,7 +62,9 @@ pub fn Bench.fill(
   // What's tried is the given stock on the given settings.
   claim before Counter.new(tried, _, _, _) { tried == settings }
   claim before Rig.new(fed, _, coast, gate_delay) {
-    fed == stock and coast == settings.coast.micros() and gate_delay == settings.gate_delay.micros()
+    fed == stock
+      and coast == settings.setup.coast.micros()
+      and gate_delay == settings.setup.gate_delay.micros()
   }
 
   // One counter sees the whole bottle, and its verdict is passed on as it is.
@@ -71,7 +73,7 @@ pub fn Bench.fill(
 
   // Each bottle has its own random numbers, so a change in one doesn't reshuffle the rest.
   rng = random.stream(@seed, @filled)
-  var rig = Rig(stock, rng, settings.coast.micros(), settings.gate_delay.micros())
+  var rig = Rig(stock, rng, settings.setup.coast.micros(), settings.setup.gate_delay.micros())
   product = Product { id, length: stock.length }
   var counter = Counter(settings, product, ordered, @calibrations.get(product))
   var now: Time = 0
@@ -99,7 +101,7 @@ pub fn Bench.fill(
     }
 
     // Most passes of the main loop would find nothing to do, so skip to the first that does.
-    now = max(next_event(rig, counter), now + 1).round_up(settings.poll.micros())
+    now = max(next_event(rig, counter), now + 1).round_up(settings.setup.poll.micros())
   }
 }
 

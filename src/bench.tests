@@ -1,4 +1,5 @@
 import ./firmware/bottle { Doubt }
+import ./settings { Setup, default_settings }
 
 const aspirin = Stock { length: 7, width: 7, thickness: 3, spread: 2, touching: 20, broken: 0 }
 const caplet = Stock { ..aspirin, length: 14 }
@@ -22,7 +23,7 @@ fn fill_plainly(
   ordered: OrderSize,
   known: Calibration?,
 ) -> (Outcome, Calibration?) {
-  var rig = Rig(stock, rng, settings.coast.micros(), settings.gate_delay.micros())
+  var rig = Rig(stock, rng, settings.setup.coast.micros(), settings.setup.gate_delay.micros())
   var counter = Counter(settings, Product { id, length: stock.length }, ordered, known)
   var now = 0
   loop {
@@ -33,7 +34,7 @@ fn fill_plainly(
       return (Outcome { bottle, truth: rig.truth, micros: now }, counter.calibration)
     }
 
-    now += settings.poll.micros()
+    now += settings.setup.poll.micros()
   }
 }
 
@@ -50,10 +51,12 @@ test "a pass is wrong with a tablet too few, a tablet too many or a fragment" {
 
 test "skipping idle passes changes nothing" {
   settings = Settings {
-    poll: each(700us, 9ms, 150ms, 2s),
-    gate_delay: each(0s, 90ms),
-    coast: each(0s, 300ms),
-    queue: each(3, 16),
+    setup: Setup {
+      poll: each(700us, 9ms, 150ms, 2s),
+      gate_delay: each(0s, 90ms),
+      coast: each(0s, 300ms),
+      queue: each(3, 16),
+    },
   }
 
   stock = Stock { ..aspirin, broken: each(5, 40) }
@@ -89,7 +92,7 @@ test "sound tablets of any size are learned, and fill a bottle exactly" (
   ordered: SmallOrder,
   seed: Int,
 ) {
-  settings = Settings { fast: 20 }
+  settings = Settings { ..default_settings, fast: 20 }
   var bench = Bench(seed)
   outcome = bench.fill(
     settings,
@@ -122,34 +125,35 @@ test "the pieces that were learned from never reach the bottle" (
   if bench.calibrations.is_empty() {
     expect truth.tablets + truth.fragments == 0
   } else {
-    expect truth.held >= settings.samples
+    expect truth.held >= settings.setup.samples
   }
 }
 
 test "slowing down is what lands on the exact count" {
-  expect fill_many(Settings {}, aspirin).count(outcome => outcome.truth.tablets == 28) >= 190
-  hurried = fill_many(Settings { slow_at: 0 }, aspirin)
+  expect fill_many(default_settings, aspirin).count(outcome => outcome.truth.tablets == 28) >= 190
+  hurried = fill_many(Settings { ..default_settings, slow_at: 0 }, aspirin)
   expect hurried.count(outcome => outcome.truth.tablets > 28) >= 15
   expect hurried.all(outcome => not outcome.is_wrong_pass())
 }
 
 test "the default settings catch fragments, and a loose tolerance lets them by" {
   brittle = Stock { ..aspirin, broken: 2 }
-  outcomes = fill_many(Settings {}, brittle)
+  outcomes = fill_many(default_settings, brittle)
   expect outcomes.count(outcome => outcome.truth.fragments > 0) > 50
   expect outcomes.all(outcome => not outcome.is_wrong_pass())
-  expect fill_many(Settings { tolerance: 40 }, brittle).any(outcome => outcome.is_wrong_pass())
+  expect fill_many(Settings { ..default_settings, tolerance: 40 }, brittle)
+    .any(outcome => outcome.is_wrong_pass())
 }
 
 test "a slow main loop overflows a short queue, but not a long one" {
-  short = fill_many(Settings { poll: 100ms, queue: 8 }, aspirin)
+  short = fill_many(Settings { setup: Setup { poll: 100ms, queue: 8 } }, aspirin)
   expect short.all(outcome => outcome.bottle.times(:queue_overflow) == 1) and passes(short) == 0
-  long = fill_many(Settings { poll: 100ms, queue: 64 }, aspirin)
+  long = fill_many(Settings { setup: Setup { poll: 100ms, queue: 64 } }, aspirin)
   expect long.all(outcome => outcome.bottle.times(:queue_overflow) == 0)
 }
 
 test "a slow gate overfills, and the count says so" {
-  sure = fill_many(Settings { gate_delay: 150ms, slow_at: 0 }, aspirin)
+  sure = fill_many(Settings { slow_at: 0, setup: Setup { gate_delay: 150ms } }, aspirin)
     .filter(outcome => Doubt.all.all(doubt => outcome.bottle.times(doubt) == 0))
   expect sure.size > 50
   expect sure.all(
@@ -162,7 +166,7 @@ test "each product is learned just once, even if another is the same size" {
   var bench = Bench(1)
   stocks = [aspirin, each(caplet, aspirin)]
   for (id, learns) in [(0, true), (0, false), (1, true), (1, false), (0, false), (1, false)] {
-    outcome = bench.fill(Settings {}, ProductId(id), stocks[id], 28)
+    outcome = bench.fill(default_settings, ProductId(id), stocks[id], 28)
     expect (outcome.truth.held >= 15) == learns
     expect outcome.bottle.passes() and outcome.truth.tablets == 28
   }
@@ -172,7 +176,10 @@ test "each product is learned just once, even if another is the same size" {
 const shelf = [aspirin, aspirin, caplet, Stock { ..aspirin, width: 8, broken: 30 }]
 
 // The second of these often overflows, while learning or after.
-const main_loops = [Settings { poll: 5ms }, Settings { poll: 150ms, queue: 7, samples: 4 }]
+const main_loops = [
+  Settings { setup: Setup { poll: 5ms } },
+  Settings { setup: Setup { poll: 150ms, queue: 7, samples: 4 } },
+]
 
 type ShelfPlace = Int where 0 <= it < shelf.size
 

@@ -1,9 +1,7 @@
 // What `tune` tries, and how it judges. The comments on Search's fields are the command's help.
 import cli
-import ./firmware/calibration { SampleCount }
 import ./firmware/classifier { Tolerance }
-import ./firmware/edge_queue { Depth }
-import ./settings { FeedLevel, Lag, Period, Settings }
+import ./settings { FeedLevel, Settings, Setup, default_settings }
 
 // An option's list, such as 60,80. It's sorted as it's read, and loses its repeats.
 pub data Values { items: List<Int> }
@@ -24,6 +22,8 @@ pub Values is FromText {
   }
 }
 
+// FeedLevel and Tolerance decide what's accepted. Their limits are retyped in these messages and in
+// Search's help, since both have to be plain text. A test fails if the copies come to differ.
 pub type FeedLevels = Values
   where it.items.all(item => FeedLevel.of(item) is not none), "each must be 1 to 100"
 
@@ -37,24 +37,20 @@ pub type Tolerances = Values
 pub type ReviewTime = Duration where 0s <= it <= 1h
 pub type CheckCount = Int where 0 <= it <= 1000
 
-const defaults = Settings {}
-
+// The first four fields mirror those of Settings. They're declared again because each is a list
+// here, with help of its own.
 pub data Search {
   // drives to try for most of a bottle, such as 60,80 (each 1 to 100)
-  fast: FeedLevels = Values { items: [defaults.fast] },
+  fast: FeedLevels = Values { items: [default_settings.fast] },
   // drives to try while learning, and near the target (each 1 to 100)
-  slow: FeedLevels = Values { items: [defaults.slow] },
+  slow: FeedLevels = Values { items: [default_settings.slow] },
   // try slowing down when this many tablets are left (each at least 0)
-  slow_at: Counts = Values { items: [defaults.slow_at] },
+  slow_at: Counts = Values { items: [default_settings.slow_at] },
   // try letting a shadow be this far from normal (each 1 to 49)
-  tolerance: Tolerances = Values { items: [defaults.tolerance] },
-  samples: SampleCount = defaults.samples,  // learn a product from this many shadows
-  queue: Depth = defaults.queue,  // how many edges the event queue holds
-  poll: Period = defaults.poll,  // how often the main loop empties the queue
-  gate_delay: Lag = defaults.gate_delay,  // how long the gate takes to move
-  coast: Lag = defaults.coast,  // how long the tray takes to stop from full drive
+  tolerance: Tolerances = Values { items: [default_settings.tolerance] },
+  setup: Setup,
   review_time: ReviewTime = 60s,  // what each bottle for review adds to a trial's cost
-  check: CheckCount = 20,  // repeat a trial on this many more seeds before choosing it
+  check: CheckCount = 20,         // repeat a trial on this many more seeds before choosing it
 }
   where fast.items.any(high => slow.items.any(low => low <= high)),
     "every --slow is above every --fast"
@@ -74,17 +70,7 @@ pub fn Search.combinations(self) -> List<Settings> {
       if slow > fast { continue }
       for slow_at in @slow_at.items {
         for tolerance in @tolerance.items {
-          combinations.push(Settings {
-            fast,
-            slow,
-            slow_at,
-            tolerance,
-            samples: @samples,
-            queue: @queue,
-            poll: @poll,
-            gate_delay: @gate_delay,
-            coast: @coast,
-          })
+          combinations.push(Settings { fast, slow, slow_at, tolerance, setup: @setup })
         }
       }
     }

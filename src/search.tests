@@ -11,7 +11,9 @@ fn tried(line: Str) -> List<Text> {
 
 test "with no options, the one combination is fill's defaults" {
   search = parse("")
-  expect search.combinations() == [Settings {}] and search.review_time == 60s and search.check == 20
+  expect search.combinations() == [default_settings]
+    and search.review_time == 60s
+    and search.check == 20
 }
 
 test "fast varies slowest, then slow, slow-at and tolerance" {
@@ -73,6 +75,25 @@ test "each of fill's options has the same limits and the same effect here" {
   }
 
   expect parse(line).combinations() == [settings]
+}
+
+fn help_for(option: Str) -> Text {
+  _ = parse("--help") catch e {
+    lines = e.help.map(line => "{line.unquoted()}")
+    return lines.first_where(line => line.contains("{option} ")) else panic("no such option")
+  }
+
+  panic("--help was taken for a setting")
+}
+
+test "a list's help and refusal give the limits of its items' type" {
+  numbers = List.filled_by(1000, number => number)
+  drives = numbers.filter(number => FeedLevel.of(number) is not none)
+  tolerances = numbers.filter(number => Tolerance.of(number) is not none)
+  (option, accepted) = each(("--fast", drives), ("--slow", drives), ("--tolerance", tolerances))
+  (low, high) = (accepted[0], accepted[accepted.size - 1])
+  expect help_for(option).contains("(each {low} to {high})")
+  expect refusal("{option}={high + 1}") == "{option}: each must be {low} to {high}"
 }
 
 test "a review takes up to an hour, and a check up to 1,000 seeds" {

@@ -4,6 +4,7 @@ import ./firmware/classifier { Tolerance }
 import ./orders { Catalog, Mistake, Name, read_rows }
 import ./settings { FeedLevel, Settings }
 
+// The fields of Settings that `tune` varies. They're declared again because any cell may be empty.
 data SettingsRow {
   product: Name,
   fast: FeedLevel?,
@@ -25,8 +26,7 @@ spec fn SettingsRow.gives(self, used: Settings, common: Settings) -> Bool {
     and used.slow == (@slow else common.slow)
     and used.slow_at == (@slow_at else common.slow_at)
     and used.tolerance == (@tolerance else common.tolerance)
-    and (used.samples, used.queue, used.poll) == (common.samples, common.queue, common.poll)
-    and (used.gate_delay, used.coast) == (common.gate_delay, common.coast)
+    and used.setup == common.setup
 }
 
 pub fn read_settings(text: Str, catalog: Catalog, common: Settings) -> ProductSettings {

@@ -1,6 +1,13 @@
 import ./orders { read_catalog }
+import ./settings { Setup }
 
-const common = Settings { fast: 70, slow: 30, slow_at: 9, tolerance: 15, samples: 5, coast: 1s }
+const common = Settings {
+  fast: 70,
+  slow: 30,
+  slow_at: 9,
+  tolerance: 15,
+  setup: Setup { samples: 5, coast: 1s },
+}
 
 fn read(text: Str) -> ProductSettings {
   catalog = read_catalog("product,length_mm,width_mm,thickness_mm\na,7,7,3\nb,7,7,3\nc,7,7,3")

@@ -1,6 +1,7 @@
 import cli
 import ./bench { Outcome }
 import ./orders { read_catalog, read_orders }
+import ./settings { Setup, default_settings }
 
 const tablets_csv = """
   product,length_mm,width_mm,thickness_mm,touching_percent,broken_percent
@@ -107,14 +108,15 @@ test "on any hardware, a trial's cost includes finishing its short bottles" (
   all_orders = parse_orders(lines.join("\n"))
 
   // The second of these overflows partway through some bottles, and overshoots others.
-  settings = each(hardware, Settings { fast: 100, slow_at: 0, poll: 40ms, queue: 4 })
+  settings =
+    each(hardware, Settings { fast: 100, slow_at: 0, setup: Setup { poll: 40ms, queue: 4 } })
   expect run_trial(all_orders, settings, seed, review_time).cost.to_int()
     == cost_plainly(outcomes(all_orders, settings, seed), review_time)
 }
 
 test "a bottle that's over makes up for no other" {
   rows = parse_orders("sticky,15,20")
-  settings = Settings { fast: 100, slow_at: 0, poll: 40ms, queue: 4 }
+  settings = Settings { fast: 100, slow_at: 0, setup: Setup { poll: 40ms, queue: 4 } }
   bottles = outcomes(rows, settings, 1)
   expect bottles.any(one => one.bottle.count > 15) and bottles.any(one => one.bottle.count < 15)
   expect run_trial(rows, settings, 1, 0s).cost.to_int() == cost_plainly(bottles, 0s)
@@ -137,7 +139,8 @@ test "costs are compared to the microsecond" {
 test "a check covers just the next seeds, and a product whose checks all fail has no choice" {
   rows = parse_orders("brittle,5,2")
   is_fooled = List.filled_by(40, seed => {
-    outcomes(rows, Settings { tolerance: 49 }, seed).any(one => one.is_wrong_pass())
+    outcomes(rows, Settings { ..default_settings, tolerance: 49 }, seed)
+      .any(one => one.is_wrong_pass())
   })
 
   var failed_checks = 0

@@ -1,11 +1,13 @@
-import ./settings { Settings }
+import ./settings { Settings, default_settings }
 import ./totals { Totals }
 
 fn with_one_trial(name: Str, slow_at: Size, micros: Int, rating: Rating) -> Tuning {
   cost = Integer.from_int(micros)
   Tuning {
     name,
-    trials: [Trial { settings: Settings { slow_at }, totals: Totals(), cost, rating }],
+    trials: [
+      Trial { settings: Settings { ..default_settings, slow_at }, totals: Totals(), cost, rating },
+    ],
   }
 }
 

@@ -6,7 +6,7 @@ import ./shadows { Measure, Shape }
 
 // How far a shadow may be from a whole number of tablets, as a percentage of one tablet. It doesn't
 // grow with their number, or a longer run could hide a larger fragment. At 50, every area would
-// fit.
+// fit. `tune`'s help and refusal spell these limits out again, in src/search.stet.
 pub type Tolerance = Int where 1 <= it <= 49
 
 // In a longer run, the tablets' own differences add up to as much as a fragment.

@@ -40,7 +40,7 @@ pub type Counter {
   claim if @phase is :done and @queue.has_overflowed { @bottle.times(:queue_overflow) > 0 }
   claim if @phase is :learning { @calibration is none and @bottle.count == 0 }
   claim if @phase is :done { @queue.size == 0 }
-  claim @queue.depth == @settings.queue
+  claim @queue.depth == @settings.setup.queue
 
   // The order and the settings never change, and neither a count nor a doubt is taken back.
   claim every method {
@@ -69,7 +69,7 @@ pub type Counter {
 
   // The gate opens only with a calibration, and shuts when the feed stops. Once there is a
   // calibration, neither it nor any piece's destination changes.
-  claim @gate.delay == @settings.gate_delay.micros()
+  claim @gate.delay == @settings.setup.gate_delay.micros()
   claim (@gate.timer.open_at is none) == (@calibration is none)
   claim (@gate.timer.shut_at is not none) == @phase.is_stopped()
   claim every method {
@@ -78,7 +78,8 @@ pub type Counter {
   }
 
   // Only the first few shadows are learned from, and only if there's no calibration.
-  claim @learner.wanted == @settings.samples and @history.samples.size <= @settings.samples
+  claim @learner.wanted == @settings.setup.samples
+    and @history.samples.size <= @settings.setup.samples
   claim if @phase is :learning {
     @learner.collected() == @history.samples.map(sample => sample.shape)
   }
@@ -90,7 +91,7 @@ pub type Counter {
   // A calibration takes all of its samples, and none comes once the counter has stopped.
   claim every method {
     @calibration == old @calibration
-      or (old @phase is :learning and @history.samples.size == @settings.samples)
+      or (old @phase is :learning and @history.samples.size == @settings.setup.samples)
   }
 
   // The count and the doubts come from what each later shadow was, and where the gate sends it.
@@ -138,7 +139,7 @@ spec fn Counter.lets_pieces_settle(self, earlier: Phase, now: Int) -> Bool {
   if earlier.is_stopped() { return @phase == earlier }
   not @phase.is_stopped()
     or (@phase is :settling(until)
-      and until >= now + @settings.coast.micros() + chute_clearing_time)
+      and until >= now + @settings.setup.coast.micros() + chute_clearing_time)
 }
 
 // `previous` is an earlier bottle's calibration, which is dropped unless it's for the same product.
@@ -159,9 +160,9 @@ pub fn Counter.new(
   var counter = Counter {
     settings,
     product,
-    queue: EdgeQueue(settings.queue),
-    learner: Learner(product, settings.samples),
-    gate: Gate(settings.gate_delay.micros()),
+    queue: EdgeQueue(settings.setup.queue),
+    learner: Learner(product, settings.setup.samples),
+    gate: Gate(settings.setup.gate_delay.micros()),
     bottle: Bottle(ordered),
   }
 
@@ -177,13 +178,14 @@ pub fn Counter.new(
 pub fn Counter.on_edge(edit self, edge: Edge) {
   claim never allocates
   claim terminates
-  claim if @phase is :done or old @queue.size == @settings.queue {
+  claim if @phase is :done or old @queue.size == @settings.setup.queue {
     @queue.edges() == (old @queue).edges()
   } else {
     @queue.edges() == (old @queue).edges() + [edge]
   }
 
-  claim @queue.has_overflowed == (old @queue.has_overflowed or old @queue.size == @settings.queue)
+  claim @queue.has_overflowed
+    == (old @queue.has_overflowed or old @queue.size == @settings.setup.queue)
   claim identical(self, Counter { ..old self, queue: @queue })
 
   if @phase is not :done { @queue.push(edge) }
@@ -372,5 +374,5 @@ fn Phase.stop(edit self, edit gate: Gate, now: Time, settings: Settings) {
 
 // How long the tray, the pieces and the gate keep moving after they're told to stop.
 fn settling_time(settings: Settings) -> Size {
-  max(settings.coast.micros() + chute_clearing_time, settings.gate_delay.micros())
+  max(settings.setup.coast.micros() + chute_clearing_time, settings.setup.gate_delay.micros())
 }

@@ -1,10 +1,11 @@
 // These tests play the hardware's part by hand.
 import ../machine { Beam }
+import ../settings { Setup }
 import ./calibration { ProductId }
 
 const aspirin = Product { id: ProductId(0), length: 8 }
 const lookalike = Product { id: ProductId(1), length: 8 }
-const quick = Settings { samples: 3, slow_at: 2, queue: 4 }
+const quick = Settings { slow_at: 2, setup: Setup { samples: 3, queue: 4 } }
 
 // A size is a percentage of one tablet.
 table Fall      | size: Int | tablets: Int | is_doubtful: Bool {
@@ -170,7 +171,8 @@ test "if learning fails, the gate never opens" {
 
 test "a bottle isn't finished until a slow gate has shut" {
   learned = ready_for(1).counter.calibration
-  var hand = Hand { counter: Counter(Settings { gate_delay: 5s }, aspirin, 1, learned) }
+  settings = Settings { setup: Setup { gate_delay: 5s } }
+  var hand = Hand { counter: Counter(settings, aspirin, 1, learned) }
   hand.wait(4_999_999)
   expect hand.drive() == 0
   hand.wait(1)
@@ -181,7 +183,8 @@ test "a bottle isn't finished until a slow gate has shut" {
 }
 
 test "after learning, the gate stays shut until the tray has stopped and the chute is clear" {
-  var hand = Hand { counter: Counter(Settings { ..quick, coast: 2s }, aspirin, 1, none) }
+  settings = Settings { ..quick, setup: Setup { ..quick.setup, coast: 2s } }
+  var hand = Hand { counter: Counter(settings, aspirin, 1, none) }
   for _ in 0..3 { hand.drop(:single) }
   expect hand.counter.outputs().gate.open_at == hand.now + 2_000_000 + chute_clearing_time
 }

@@ -3,7 +3,7 @@
 must not panic
 
 import ../machine { Drive }
-import ../settings { Settings }
+import ../settings { Settings, default_settings }
 
 pub fn drive_for(remaining: Int, settings: Settings) -> Drive {
   claim (result == 0) == (remaining <= 0)
@@ -21,4 +21,5 @@ pub proof fn never_speeds_up(earlier: Int, later: Int, settings: Settings) {
   claim drive_for(later, settings) <= drive_for(earlier, settings)
 }
 
-expect [7, 6, 1, 0, -1].map(remaining => drive_for(remaining, Settings {})) == [80, 20, 20, 0, 0]
+expect [7, 6, 1, 0, -1].map(remaining => drive_for(remaining, default_settings))
+  == [80, 20, 20, 0, 0]

@@ -45,8 +45,9 @@ test "each trial's figures are fill's, on just that product's rows" (
     "{if is_sound { "sound" } else { "brittle" }},{2 * bottles},{bottles}"
   })
 
-  options = "--seed {seed} --samples {hardware.samples} --queue {hardware.queue} "
-    + "--poll {hardware.poll} --gate-delay {hardware.gate_delay} --coast {hardware.coast} "
+  setup = hardware.setup
+  options = "--seed {seed} --samples {setup.samples} --queue {setup.queue} "
+    + "--poll {setup.poll} --gate-delay {setup.gate_delay} --coast {setup.coast} "
     + "--slow {hardware.slow} --slow-at 2"
   with_orders(lines.join("\n"), () => {
     output =
