@@ -44,7 +44,10 @@ pub fn Bench.fill(
   claim before Counter.new(_, product, _, _) { product.id == id and product.length == stock.length }
 
   // The counter starts with what's remembered of its product, and nothing is forgotten or replaced.
-  claim before Counter.new(_, product, _, previous) { previous == (old @calibrations).get(product) }
+  claim before Counter.new(_, product, _, remembered) {
+    remembered == (old @calibrations).get(product)
+  }
+
   claim every product, known in old @calibrations { @calibrations.get(product) == known }
 
   // What's newly remembered is just what this bottle finished learning, whatever its verdict.

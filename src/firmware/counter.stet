@@ -142,12 +142,13 @@ spec fn Counter.lets_pieces_settle(self, earlier: Phase, now: Int) -> Bool {
       and until >= now + @settings.setup.coast.micros() + chute_clearing_time)
 }
 
-// `previous` is an earlier bottle's calibration, which is dropped unless it's for the same product.
+// `remembered` is what an earlier bottle learned of this product. The counter doesn't take that on
+// trust, and drops a calibration that's for another product.
 pub fn Counter.new(
   settings: Settings,
   product: Product,
   ordered: OrderSize,
-  previous: Calibration?,
+  remembered: Calibration?,
 ) -> Counter {
   claim never allocates
   claim result.settings == settings
@@ -155,7 +156,7 @@ pub fn Counter.new(
     and result.bottle == Bottle(ordered)
   claim result.queue.size == 0 and not result.tracker.is_dark() and result.history == History {}
   claim result.calibration
-    == if previous is some(known) and known.product == product { previous } else { none }
+    == if remembered is some(known) and known.product == product { remembered } else { none }
 
   var counter = Counter {
     settings,
@@ -166,9 +167,11 @@ pub fn Counter.new(
     bottle: Bottle(ordered),
   }
 
-  if previous is some(known) and known.product == product {
+  if remembered is some(known) and known.product == product {
     counter.calibration = known
-    counter.phase.start_filling(edit counter.gate, 0, 0)
+
+    // The bottle's clock has just started, and there are no samples for the gate to wait out.
+    counter.phase.start_opening(edit counter.gate, now: 0, pause: 0)
   }
 
   counter
@@ -328,7 +331,7 @@ fn Counter.learn(edit self, shadow: Shadow, now: Time) {
     :needs_more => {}
     :learned(learned) => {
       @calibration = learned
-      @phase.start_filling(edit @gate, now, settling_time(@settings))
+      @phase.start_opening(edit @gate, now, settling_time(@settings))
     }
     :inconsistent => {
       @bottle.raise(:no_calibration)
@@ -357,7 +360,8 @@ fn Counter.judge(edit self, shadow: Shadow, now: Time) {
   if @bottle.count >= @bottle.ordered { @phase.stop(edit @gate, now, @settings) }
 }
 
-fn Phase.start_filling(edit self, edit gate: Gate, now: Time, pause: Size) {
+// The gate starts to open after `pause`. Filling starts in `poll`, once it's fully open.
+fn Phase.start_opening(edit self, edit gate: Gate, now: Time, pause: Size) {
   proved require gate.timer == GateTimer {}
 
   gate.open(now + pause)
