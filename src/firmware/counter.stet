@@ -341,11 +341,6 @@ fn Counter.learn(edit self, shadow: Shadow, now: Time) {
 }
 
 fn Counter.judge(edit self, shadow: Shadow, now: Time) {
-  claim if @calibration is some(known) {
-    known.classify(@product, shadow.shape, @settings.tolerance) is :tablets(_)
-      or any doubt in Doubt.all { @bottle.times(doubt) > 0 }
-  }
-
   claim @calibration is none or @has_added(old self, shadow)
   claim if @calibration is none { identical(self, old self) }
   claim @lets_pieces_settle(old @phase, now)

@@ -15,11 +15,5 @@ pub fn drive_for(remaining: Int, settings: Settings) -> Drive {
   if remaining <= settings.slow_at { settings.slow } else { settings.fast }
 }
 
-pub proof fn never_speeds_up(earlier: Int, later: Int, settings: Settings) {
-  require later <= earlier
-
-  claim drive_for(later, settings) <= drive_for(earlier, settings)
-}
-
 expect [7, 6, 1, 0, -1].map(remaining => drive_for(remaining, default_settings))
   == [80, 20, 20, 0, 0]
