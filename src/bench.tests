@@ -185,10 +185,12 @@ type ShelfPlace = Int where 0 <= it < shelf.size
 
 // A failed calibration, or a later overflow, mustn't disturb what's remembered.
 test "each bottle starts with the first calibration that its own product finished" (
-  bottles: List<(ShelfPlace, SmallOrder)>,
+  mixed: List<(ShelfPlace, SmallOrder)>,
+  only_place: ShelfPlace,
   seed: Int,
 ) {
   settings = each(main_loops)
+  bottles = each(mixed, mixed.map(((_, ordered)) => (only_place, ordered)))
   var bench = Bench(seed), finished = List<(ShelfPlace, Calibration)>()
   for number, (place, ordered) in bottles {
     (id, stock) = (ProductId(place), shelf[place])
@@ -197,21 +199,5 @@ test "each bottle starts with the first calibration that its own product finishe
       fill_plainly(settings, random.stream(seed, number), id, stock, ordered, known)
     expect bench.fill(settings, id, stock, ordered) == expected
     if ended_with is some(learned) { finished.push((place, learned)) }
-  }
-}
-
-test "with one product, each bottle starts with the calibration of the one before" (
-  place: ShelfPlace,
-  orders: List<SmallOrder>,
-  seed: Int,
-) {
-  settings = each(main_loops)
-  (id, stock) = (ProductId(place), shelf[place])
-  var bench = Bench(seed), previous: Calibration? = none
-  for number, ordered in orders {
-    (expected, ended_with) =
-      fill_plainly(settings, random.stream(seed, number), id, stock, ordered, previous)
-    expect bench.fill(settings, id, stock, ordered) == expected
-    previous = ended_with
   }
 }
