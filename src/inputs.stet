@@ -1,7 +1,8 @@
 // Loads the files that the command line names.
 import cli
 import io
-import ./orders { Catalog, Order, read_catalog, read_orders }
+import ./catalog { Catalog, read_catalog }
+import ./orders { Order, read_orders }
 import ./settings { Settings }
 import ./settings_file { ProductSettings, read_settings }
 

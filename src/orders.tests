@@ -1,3 +1,7 @@
+// These tests read the sizes and the orders together, so they cover catalog.stet and csv_rows.stet
+// too.
+import ./catalog { read_catalog }
+
 const header = "product,length_mm,width_mm,thickness_mm"
 const twins = "{header}\na,7,7,3\nb,7,7,3\n"
 

@@ -1,4 +1,5 @@
-import ./orders { read_catalog, read_orders }
+import ./catalog { read_catalog }
+import ./orders { read_orders }
 import ./sim/rig { Truth }
 
 fn counted(count: Size) -> Bottle {

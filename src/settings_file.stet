@@ -1,7 +1,8 @@
 // The CSV file that gives products settings of their own.
 import csv
+import ./catalog { Catalog }
+import ./csv_rows { Mistake, Name, read_rows, refuse_repeat }
 import ./firmware/classifier { Tolerance }
-import ./orders { Catalog, Mistake, Name, read_rows }
 import ./settings { FeedLevel, Settings }
 
 // The fields of Settings that `tune` varies. They're declared again because any cell may be empty.
@@ -43,9 +44,7 @@ pub fn read_settings(text: Str, catalog: Catalog, common: Settings) -> ProductSe
   var own = Map<Text, Settings>()
   for (line, row) in rows {
     _ = catalog.look_up(row.product, line)
-    if own.has(row.product) {
-      fail Mistake { line, message: "{row.product} is listed twice" }
-    }
+    refuse_repeat(own, row.product, line)
 
     (fast, slow) = (row.fast else common.fast, row.slow else common.slow)
     if slow > fast {

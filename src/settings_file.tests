@@ -1,4 +1,4 @@
-import ./orders { read_catalog }
+import ./catalog { read_catalog }
 import ./settings { Setup }
 
 const common = Settings {

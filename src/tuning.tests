@@ -1,6 +1,7 @@
 import cli
 import ./bench { Outcome }
-import ./orders { read_catalog, read_orders }
+import ./catalog { read_catalog }
+import ./orders { read_orders }
 import ./settings { Setup, default_settings }
 
 const tablets_csv = """
