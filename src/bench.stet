@@ -1,11 +1,11 @@
 // Wires the firmware to the simulated hardware, and fills one bottle after another.
 import random
+import ./catalog { StockedProduct }
 import ./firmware/bottle { Bottle, OrderSize }
-import ./firmware/calibration { Calibration, Learner, Product, ProductId }
+import ./firmware/calibration { Calibration, Learner, Product }
 import ./firmware/counter { Counter }
 import ./machine { Time }
 import ./settings { Settings }
-import ./sim/hopper { Stock }
 import ./sim/rig { Rig, Truth }
 
 // What the firmware recorded, beside what really happened.
@@ -34,14 +34,15 @@ pub fn Bench.new(seed: Int) -> Bench {
 pub fn Bench.fill(
   edit self,
   settings: Settings,
-  id: ProductId,
-  stock: Stock,
+  stocked: StockedProduct,
   ordered: OrderSize,
 ) -> Outcome {
   claim result.bottle.ordered == ordered
 
   // The counter is told the true product, so it drops any other product's calibration.
-  claim before Counter.new(_, product, _, _) { product.id == id and product.length == stock.length }
+  claim before Counter.new(_, product, _, _) {
+    product.id == stocked.id and product.length == stocked.stock.length
+  }
 
   // The counter starts with what's remembered of its product, and nothing is forgotten or replaced.
   claim before Counter.new(_, product, _, remembered) {
@@ -57,7 +58,8 @@ pub fn Bench.fill(
 
   claim every product, known in @calibrations {
     (old @calibrations).has(product)
-      or (product.id == id and any Learner.add returned lesson { lesson == :learned(known) })
+      or (product.id == stocked.id
+        and any Learner.add returned lesson { lesson == :learned(known) })
   }
 
   claim if result.bottle.times(:no_calibration) > 0 { identical(@calibrations, old @calibrations) }
@@ -65,7 +67,7 @@ pub fn Bench.fill(
   // What's tried is the given stock on the given settings.
   claim before Counter.new(tried, _, _, _) { tried == settings }
   claim before Rig.new(fed, _, coast, gate_delay) {
-    fed == stock
+    fed == stocked.stock
       and coast == settings.setup.coast.micros()
       and gate_delay == settings.setup.gate_delay.micros()
   }
@@ -76,8 +78,9 @@ pub fn Bench.fill(
 
   // Each bottle has its own random numbers, so a change in one doesn't reshuffle the rest.
   rng = random.stream(@seed, @filled)
-  var rig = Rig(stock, rng, settings.setup.coast.micros(), settings.setup.gate_delay.micros())
-  product = Product { id, length: stock.length }
+  var rig =
+    Rig(stocked.stock, rng, settings.setup.coast.micros(), settings.setup.gate_delay.micros())
+  product = Product { id: stocked.id, length: stocked.stock.length }
   var counter = Counter(settings, product, ordered, @calibrations.get(product))
   var now: Time = 0
   loop {

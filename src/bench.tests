@@ -1,14 +1,20 @@
 import ./firmware/bottle { Doubt }
+import ./firmware/calibration { ProductId }
 import ./settings { Setup, default_settings }
+import ./sim/hopper { Stock }
 
 const aspirin = Stock { length: 7, width: 7, thickness: 3, spread: 2, touching: 20, broken: 0 }
 const caplet = Stock { ..aspirin, length: 14 }
 
 type SmallOrder = Int where 1 <= it <= 40
 
+fn as_product(stock: Stock, id: Int = 0) -> StockedProduct {
+  StockedProduct { id: ProductId(id), stock }
+}
+
 fn fill_many(settings: Settings, stock: Stock) -> List<Outcome> {
   var bench = Bench(1)
-  List.filled_by(200, _ => bench.fill(settings, ProductId(0), stock, 28))
+  List.filled_by(200, _ => bench.fill(settings, as_product(stock), 28))
 }
 
 fn passes(outcomes: [Outcome]) -> Int { outcomes.count(outcome => outcome.bottle.passes()) }
@@ -18,11 +24,11 @@ fn passes(outcomes: [Outcome]) -> Int { outcomes.count(outcome => outcome.bottle
 fn fill_plainly(
   settings: Settings,
   take rng: random.Rng,
-  id: ProductId,
-  stock: Stock,
+  stocked: StockedProduct,
   ordered: OrderSize,
   known: Calibration?,
 ) -> (Outcome, Calibration?) {
+  StockedProduct { id, stock } = stocked
   var rig = Rig(stock, rng, settings.setup.coast.micros(), settings.setup.gate_delay.micros())
   var counter = Counter(settings, Product { id, length: stock.length }, ordered, known)
   var now = 0
@@ -62,8 +68,8 @@ test "skipping idle passes changes nothing" {
   stock = Stock { ..aspirin, broken: each(5, 40) }
   seed = each(0..3)
   var bench = Bench(seed)
-  (expected, _) = fill_plainly(settings, random.new(seed), ProductId(0), stock, 20, none)
-  expect bench.fill(settings, ProductId(0), stock, 20) == expected
+  (expected, _) = fill_plainly(settings, random.new(seed), as_product(stock), 20, none)
+  expect bench.fill(settings, as_product(stock), 20) == expected
 }
 
 // Very uneven tablets can fool a loose tolerance just as fragments can, so these are even.
@@ -76,7 +82,7 @@ test "with whole and even tablets, no settings pass a wrong bottle" (
   var bench = Bench(seed)
   stock = Stock { ..drawn, spread: 2, broken: 0 }
   for _ in 0..3 {
-    outcome = bench.fill(settings, ProductId(0), stock, ordered)
+    outcome = bench.fill(settings, as_product(stock), ordered)
     expect not outcome.is_wrong_pass()
 
     // Even in an overfilled bottle, a count with no doubt on it is the true one.
@@ -93,13 +99,9 @@ test "sound tablets of any size are learned, and fill a bottle exactly" (
   seed: Int,
 ) {
   settings = Settings { ..default_settings, fast: 20 }
+  stock = Stock { ..drawn, spread: 1, touching: 0, broken: 0 }
   var bench = Bench(seed)
-  outcome = bench.fill(
-    settings,
-    ProductId(0),
-    Stock { ..drawn, spread: 1, touching: 0, broken: 0 },
-    ordered,
-  )
+  outcome = bench.fill(settings, as_product(stock), ordered)
   expect outcome.bottle.passes() and outcome.truth.tablets == ordered
 }
 
@@ -110,7 +112,7 @@ test "any stock on any settings ends with the order reached, or a reason why not
   seed: Int,
 ) {
   var bench = Bench(seed)
-  filled = bench.fill(settings, ProductId(0), stock, ordered).bottle
+  filled = bench.fill(settings, as_product(stock), ordered).bottle
   expect filled.count >= ordered
     or filled.times(:queue_overflow) + filled.times(:no_calibration) > 0
 }
@@ -121,7 +123,7 @@ test "the pieces that were learned from never reach the bottle" (
   seed: Int,
 ) {
   var bench = Bench(seed)
-  truth = bench.fill(settings, ProductId(0), stock, 1).truth
+  truth = bench.fill(settings, as_product(stock), 1).truth
   if bench.calibrations.is_empty() {
     expect truth.tablets + truth.fragments == 0
   } else {
@@ -166,7 +168,7 @@ test "each product is learned just once, even if another is the same size" {
   var bench = Bench(1)
   stocks = [aspirin, each(caplet, aspirin)]
   for (id, learns) in [(0, true), (0, false), (1, true), (1, false), (0, false), (1, false)] {
-    outcome = bench.fill(default_settings, ProductId(id), stocks[id], 28)
+    outcome = bench.fill(default_settings, as_product(stocks[id], id), 28)
     expect (outcome.truth.held >= 15) == learns
     expect outcome.bottle.passes() and outcome.truth.tablets == 28
   }
@@ -193,11 +195,11 @@ test "each bottle starts with the first calibration that its own product finishe
   bottles = each(mixed, mixed.map(((_, ordered)) => (only_place, ordered)))
   var bench = Bench(seed), finished = List<(ShelfPlace, Calibration)>()
   for number, (place, ordered) in bottles {
-    (id, stock) = (ProductId(place), shelf[place])
+    product = as_product(shelf[place], place)
     known = finished.first_where(entry => entry.0 == place)?.1
     (expected, ended_with) =
-      fill_plainly(settings, random.stream(seed, number), id, stock, ordered, known)
-    expect bench.fill(settings, id, stock, ordered) == expected
+      fill_plainly(settings, random.stream(seed, number), product, ordered, known)
+    expect bench.fill(settings, product, ordered) == expected
     if ended_with is some(learned) { finished.push((place, learned)) }
   }
 }

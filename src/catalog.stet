@@ -17,20 +17,24 @@ data TabletRow {
 
 TabletRow is csv.Csv
 
-pub type Catalog { products: Map<Text, (ProductId, Stock)> }
+// A product as the bench needs it: which one it is, and what its tablets are really like. The
+// firmware's own Product has only the id and the length.
+pub data StockedProduct { id: ProductId, stock: Stock }
+
+pub type Catalog { products: Map<Text, StockedProduct> }
   claim has_distinct_ids(@products)
 
-spec fn has_distinct_ids(products: Map<Text, (ProductId, Stock)>) -> Bool {
-  every name, (id, _) in products {
-    every other_name, (other_id, _) in products { name == other_name or id != other_id }
+spec fn has_distinct_ids(products: Map<Text, StockedProduct>) -> Bool {
+  every name, product in products {
+    every other_name, other in products { name == other_name or product.id != other.id }
   }
 }
 
 pub fn read_catalog(text: Str) -> Catalog {
-  var products = Map<Text, (ProductId, Stock)>()
+  var products = Map<Text, StockedProduct>()
   optional: [Str] = ["spread_percent", "touching_percent", "broken_percent"]
   for (line, row) in read_rows<TabletRow>(text, optional) {
-    invariant every _, (id, _) in products { Int(id) < products.size }
+    invariant every _, product in products { Int(product.id) < products.size }
 
     refuse_repeat(products, row.product, line)
 
@@ -43,13 +47,13 @@ pub fn read_catalog(text: Str) -> Catalog {
       broken: row.broken_percent else 0.1,
     }
 
-    products[row.product] = (ProductId(products.size), stock)
+    products[row.product] = StockedProduct { id: ProductId(products.size), stock }
   }
 
   Catalog { products }
 }
 
 // Finds the product that's named on a line of another file.
-pub fn Catalog.look_up(self, name: Str, line: Int) -> (ProductId, Stock) {
+pub fn Catalog.look_up(self, name: Str, line: Int) -> StockedProduct {
   @products.get(name) else fail Mistake { line, message: "no sizes were given for {name}" }
 }

@@ -59,10 +59,9 @@ fn fill_and_print(all_orders: [Order], all_settings: ProductSettings, seed: Int)
 
   claim Bench.new.calls.size <= 1 and (fails or Bench.new called)
   claim before Bench.new(first_seed) { first_seed == seed }
-  claim before Bench.fill(_, settings, id, stock, tablets) {
+  claim before Bench.fill(_, settings, product, tablets) {
     any order in all_orders {
-      order.id == id
-        and order.stock == stock
+      order.product == product
         and order.tablets == tablets
         and settings == all_settings.for_product(order.name)
     }

@@ -38,7 +38,7 @@ pub fn fill_orders<E>(
       invariant adds_up_the_bottles(totals)
       invariant totals.bottles == orders[..at].sum(earlier => earlier.bottles) + done
 
-      outcome = bench.fill(settings, order.id, order.stock, order.tablets)
+      outcome = bench.fill(settings, order.product, order.tablets)
       totals.add(outcome)
       on_bottle(totals.bottles, order, outcome)
     }

@@ -1,6 +1,8 @@
 // These tests read the sizes and the orders together, so they cover catalog.stet and csv_rows.stet
 // too.
 import ./catalog { read_catalog }
+import ./firmware/calibration { ProductId }
+import ./sim/hopper { Stock }
 
 const header = "product,length_mm,width_mm,thickness_mm"
 const twins = "{header}\na,7,7,3\nb,7,7,3\n"
@@ -13,13 +15,14 @@ fn refusal(tablets: Str, orders: Str = "product,tablets") -> Text {
 test "columns are found by name, and missing or empty ones get their defaults" {
   catalog = read_catalog("broken_percent, {header},spread_percent\r\n1.5, a, 7.25, 6, 3,\r\n")
   stock = Stock { length: 7.25, width: 6, thickness: 3, spread: 2, touching: 10, broken: 1.5 }
+  product = StockedProduct { id: ProductId(0), stock }
   expect read_orders("tablets,product\n28,a", catalog)
-    == [Order { name: "a", id: ProductId(0), stock, tablets: 28, bottles: 1 }]
+    == [Order { name: "a", product, tablets: 28, bottles: 1 }]
 }
 
 test "a given spread and chance of touching are used, and one piece in 1,000 is broken by default" {
   catalog = read_catalog("{header},spread_percent,touching_percent\na,7,6,3,4.5,30")
-  expect read_orders("product,tablets\na,1", catalog)[0].stock
+  expect read_orders("product,tablets\na,1", catalog)[0].product.stock
     == Stock { length: 7, width: 6, thickness: 3, spread: 4.5, touching: 30, broken: 0.1 }
 }
 
@@ -31,14 +34,16 @@ test "a name can't forge a line of the report" {
 
 test "two products of the same size are still two products" {
   orders = read_orders("product,tablets,bottles\na,1,2\nb,1,2\na,5,", read_catalog(twins))
-  expect orders[0].id != orders[1].id and orders[0].id == orders[2].id
+  expect orders[0].product.id != orders[1].product.id
+    and orders[0].product.id == orders[2].product.id
 }
 
 test "names that differ in any way but surrounding spaces are different products" {
   other = each("A b", "a  b", "ab", "á b")
   catalog = read_catalog("{header}\na b,7,7,3\n{other},7,7,3")
   orders = read_orders("product,tablets\na b,1\n{other},1\n  a b ,1", catalog)
-  expect orders[0].id != orders[1].id and orders[0].id == orders[2].id
+  expect orders[0].product.id != orders[1].product.id
+    and orders[0].product.id == orders[2].product.id
   expect refusal("{twins} a ,7,7,3") == "a is listed twice, on line 4"
 }
 

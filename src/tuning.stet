@@ -184,10 +184,9 @@ fn fill_rows(rows: [Order], settings: Settings, seed: Int) -> Totals {
   claim Bench.fill.calls.size == rows.sum(order => order.bottles)
   claim Bench.new.calls.size == 1
   claim before Bench.new(first_seed) { first_seed == seed }
-  claim before Bench.fill(_, tried, id, stock, tablets) {
-    tried == settings and any order in rows {
-      order.id == id and order.stock == stock and order.tablets == tablets
-    }
+  claim before Bench.fill(_, tried, product, tablets) {
+    tried == settings
+      and any order in rows { order.product == product and order.tablets == tablets }
   }
 
   claim adds_up_the_bottles(result)

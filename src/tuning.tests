@@ -25,7 +25,7 @@ fn ratings(rows: Str, options: Str, seed: Int = 1) -> List<Rating> {
 fn outcomes(rows: [Order], settings: Settings, seed: Int) -> List<Outcome> {
   var bench = Bench(seed)
   rows.flat_map(row => {
-    List.filled_by(row.bottles, _ => bench.fill(settings, row.id, row.stock, row.tablets))
+    List.filled_by(row.bottles, _ => bench.fill(settings, row.product, row.tablets))
   })
 }
 
