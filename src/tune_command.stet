@@ -40,7 +40,7 @@ pub fn run_tune(inputs: InputFiles, save_path: Path?, search: Search, seed: Int)
   }
 
   claim every tune returned found {
-    result == 3 or result == if found.any(product => product.choice() is none) { 1 } else { 0 }
+    result == 3 or result == if found.any(tuning => tuning.choice() is none) { 1 } else { 0 }
   }
 
   if save_path is some(path) and known_clash(path, inputs) is some(clash) {

@@ -23,10 +23,10 @@ pub fn Tuning.choice(self) -> Settings? {
 // Each product that has a choice, with that choice.
 pub fn choices(tunings: [Tuning]) -> List<(Text, Settings)> {
   claim every (name, settings) in result {
-    any product in tunings { product.name == name and product.choice() == settings }
+    any tuning in tunings { tuning.name == name and tuning.choice() == settings }
   }
 
-  tunings.filter_map(product => (product.name, try product.choice()))
+  tunings.filter_map(tuning => (tuning.name, try tuning.choice()))
 }
 
 // What a trial with these totals costs, in microseconds.
@@ -39,38 +39,38 @@ spec fn true_cost(totals: Totals, review_time: ReviewTime) -> Int {
 pub fn tune(all_orders: [Order], search: Search, seed: Int) -> List<Tuning> {
   proved require seed + search.check <= Int.max_value()
 
-  // A trial's figures depend on nothing but its product's rows, its settings and the seed.
-  claim every product in result {
-    rows = all_orders.filter(order => order.name == product.name)
-    every trial in product.trials { trial.totals == fill_rows(rows, trial.settings, seed) }
+  // A trial's figures depend on nothing but its product's orders, its settings and the seed.
+  claim every tuning in result {
+    orders = all_orders.filter(order => order.name == tuning.name)
+    every trial in tuning.trials { trial.totals == totals_of(orders, trial.settings, seed) }
   }
 
   // Every trial's cost includes the charge for its short bottles.
-  claim every product in result {
-    every trial in product.trials {
+  claim every tuning in result {
+    every trial in tuning.trials {
       trial.cost.value() == true_cost(trial.totals, search.review_time)
     }
   }
 
   // A choice passed some bottle, and none wrongly on the trial's seed or any of the check's.
-  claim every product in result {
-    rows = all_orders.filter(order => order.name == product.name)
-    if product.choice() is some(settings) {
-      fill_rows(rows, settings, seed).passed > 0 and every offset in 0..=search.check {
-        fill_rows(rows, settings, seed + offset).wrongly_passed == 0
+  claim every tuning in result {
+    orders = all_orders.filter(order => order.name == tuning.name)
+    if tuning.choice() is some(settings) {
+      totals_of(orders, settings, seed).passed > 0 and every offset in 0..=search.check {
+        totals_of(orders, settings, seed + offset).wrongly_passed == 0
       }
     }
   }
 
   // If any trial deserves to be chosen, one is, and that's no dearer, nor later if it's as cheap.
-  claim every product in result {
-    rows = all_orders.filter(order => order.name == product.name)
-    every line, trial in product.trials {
+  claim every tuning in result {
+    orders = all_orders.filter(order => order.name == tuning.name)
+    every line, trial in tuning.trials {
       if trial.totals.passed > 0
           and trial.totals.wrongly_passed == 0
-          and survives_check(rows, trial.settings, seed, search.check) {
-        any best_line, best in product.trials {
-          product.choice() == best.settings
+          and survives_check(orders, trial.settings, seed, search.check) {
+        any best_line, best in tuning.trials {
+          tuning.choice() == best.settings
             and (best.cost.value(), best_line) <= (trial.cost.value(), line)
         }
       }
@@ -78,15 +78,15 @@ pub fn tune(all_orders: [Order], search: Search, seed: Int) -> List<Tuning> {
   }
 
   combinations = search.combinations()
-  all_orders.group_by(order => order.name).map((name, rows) => {
-    var trials = combinations.map(settings => run_trial(rows, settings, seed, search.review_time))
-    choose(edit trials, rows, seed, search.check)
+  all_orders.group_by(order => order.name).map((name, orders) => {
+    var trials = combinations.map(settings => run_trial(orders, settings, seed, search.review_time))
+    choose(edit trials, orders, seed, search.check)
     Tuning { name, trials }
   })
 }
 
-fn run_trial(rows: [Order], settings: Settings, seed: Int, review_time: ReviewTime) -> Trial {
-  totals = fill_rows(rows, settings, seed)
+fn run_trial(orders: [Order], settings: Settings, seed: Int, review_time: ReviewTime) -> Trial {
+  totals = totals_of(orders, settings, seed)
   Trial { settings, totals, cost: cost_of(totals, review_time), rating: first_rating(totals) }
 }
 
@@ -115,7 +115,7 @@ fn first_rating(totals: Totals) -> Rating {
 }
 
 // Checks the candidates, cheapest first, until one survives.
-fn choose(edit trials: List<Trial>, rows: [Order], seed: Int, check: CheckCount) {
+fn choose(edit trials: List<Trial>, orders: [Order], seed: Int, check: CheckCount) {
   proved require seed + check <= Int.max_value()
 
   // Only a candidate's rating changes, and only to the result of its check.
@@ -126,7 +126,7 @@ fn choose(edit trials: List<Trial>, rows: [Order], seed: Int, check: CheckCount)
       or (earlier.rating is :unchecked
         and trial == Trial { ..earlier, rating: trial.rating }
         and trial.rating
-          == if survives_check(rows, trial.settings, seed, check) {
+          == if survives_check(orders, trial.settings, seed, check) {
             Rating.chosen
           } else {
             Rating.failed_check
@@ -155,7 +155,7 @@ fn choose(edit trials: List<Trial>, rows: [Order], seed: Int, check: CheckCount)
   // The sort is stable, so a tie goes to the earlier line.
   candidates.sort_with((a, b) => trials[a].cost.compare(trials[b].cost) < 0)
   for line in candidates {
-    if survives_check(rows, trials[line].settings, seed, check) {
+    if survives_check(orders, trials[line].settings, seed, check) {
       trials[line].rating = :chosen
       return
     }
@@ -164,32 +164,33 @@ fn choose(edit trials: List<Trial>, rows: [Order], seed: Int, check: CheckCount)
   }
 }
 
-fn survives_check(rows: [Order], settings: Settings, seed: Int, check: CheckCount) -> Bool {
+fn survives_check(orders: [Order], settings: Settings, seed: Int, check: CheckCount) -> Bool {
   proved require seed + check <= Int.max_value()
 
-  claim result
-    == every offset in 1..=check { fill_rows(rows, settings, seed + offset).wrongly_passed == 0 }
+  claim result == every offset in 1..=check {
+    totals_of(orders, settings, seed + offset).wrongly_passed == 0
+  }
 
   for offset in 1..=check {
-    if fill_rows(rows, settings, seed + offset).wrongly_passed > 0 { return false }
+    if totals_of(orders, settings, seed + offset).wrongly_passed > 0 { return false }
   }
 
   true
 }
 
-// Does what `fill` does, with no report.
-fn fill_rows(rows: [Order], settings: Settings, seed: Int) -> Totals {
+// The totals that `fill` would give for these orders.
+fn totals_of(orders: [Order], settings: Settings, seed: Int) -> Totals {
   claim (result.wrongly_passed == 0)
     == every Bench.fill returned outcome { not outcome.is_wrong_pass() }
-  claim Bench.fill.calls.size == rows.sum(order => order.bottles)
+  claim Bench.fill.calls.size == orders.sum(order => order.bottles)
   claim Bench.new.calls.size == 1
   claim before Bench.new(first_seed) { first_seed == seed }
   claim before Bench.fill(_, tried, product, tablets) {
     tried == settings
-      and any order in rows { order.product == product and order.tablets == tablets }
+      and any order in orders { order.product == product and order.tablets == tablets }
   }
 
   claim adds_up_the_bottles(result)
 
-  fill_orders(rows, ProductSettings { common: settings }, seed, (_, _, _) => {})
+  fill_orders(orders, ProductSettings { common: settings }, seed, (_, _, _) => {})
 }

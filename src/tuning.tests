@@ -22,10 +22,10 @@ fn ratings(rows: Str, options: Str, seed: Int = 1) -> List<Rating> {
   tune(parse_orders(rows), parse_search(options), seed)[0].trials.map(trial => trial.rating)
 }
 
-fn outcomes(rows: [Order], settings: Settings, seed: Int) -> List<Outcome> {
+fn outcomes(orders: [Order], settings: Settings, seed: Int) -> List<Outcome> {
   var bench = Bench(seed)
-  rows.flat_map(row => {
-    List.filled_by(row.bottles, _ => bench.fill(settings, row.product, row.tablets))
+  orders.flat_map(order => {
+    List.filled_by(order.bottles, _ => bench.fill(settings, order.product, order.tablets))
   })
 }
 
@@ -42,13 +42,13 @@ fn cost_plainly(bottles: [Outcome], review_time: ReviewTime) -> Int {
 
 // The plain version of one product's tuning, which checks every trial and sorts nothing. It returns
 // each trial's cost and rating.
-fn tune_plainly(rows: [Order], search: Search, seed: Int) -> List<(Int, Rating)> {
+fn tune_plainly(orders: [Order], search: Search, seed: Int) -> List<(Int, Rating)> {
   trials = search.combinations().map(settings => {
-    bottles = outcomes(rows, settings, seed)
+    bottles = outcomes(orders, settings, seed)
     cost = cost_plainly(bottles, search.review_time)
     repeats = List
       .filled_by(search.check, n => seed + n + 1)
-      .flat_map(later_seed => outcomes(rows, settings, later_seed))
+      .flat_map(later_seed => outcomes(orders, settings, later_seed))
     rating: Rating = if bottles.any(one => one.is_wrong_pass()) {
       :unsafe
     } else if bottles.all(one => not one.bottle.passes()) {
@@ -91,11 +91,11 @@ test "tuning matches the plain version" (
   var names = List<Text>()
   for order in all_orders { names.push_unique(order.name) }
   tunings = tune(all_orders, search, seed)
-  expect tunings.map(product => product.name) == names
-  for product in tunings {
-    expect product.trials.map(trial => trial.settings) == search.combinations()
-    expect product.trials.map(trial => (trial.cost.to_int() else panic("too dear"), trial.rating))
-      == tune_plainly(all_orders.filter(order => order.name == product.name), search, seed)
+  expect tunings.map(tuning => tuning.name) == names
+  for tuning in tunings {
+    expect tuning.trials.map(trial => trial.settings) == search.combinations()
+    expect tuning.trials.map(trial => (trial.cost.to_int() else panic("too dear"), trial.rating))
+      == tune_plainly(all_orders.filter(order => order.name == tuning.name), search, seed)
   }
 }
 
@@ -116,11 +116,11 @@ test "on any hardware, a trial's cost includes finishing its short bottles" (
 }
 
 test "a bottle that's over makes up for no other" {
-  rows = parse_orders("sticky,15,20")
+  orders = parse_orders("sticky,15,20")
   settings = Settings { fast: 100, slow_at: 0, setup: Setup { poll: 40ms, queue: 4 } }
-  bottles = outcomes(rows, settings, 1)
+  bottles = outcomes(orders, settings, 1)
   expect bottles.any(one => one.bottle.count > 15) and bottles.any(one => one.bottle.count < 15)
-  expect run_trial(rows, settings, 1, 0s).cost.to_int() == cost_plainly(bottles, 0s)
+  expect run_trial(orders, settings, 1, 0s).cost.to_int() == cost_plainly(bottles, 0s)
 }
 
 test "a tie goes to the earlier line" {
@@ -138,20 +138,20 @@ test "costs are compared to the microsecond" {
 }
 
 test "a check covers just the next seeds, and a product whose checks all fail has no choice" {
-  rows = parse_orders("brittle,5,2")
+  orders = parse_orders("brittle,5,2")
   is_fooled = List.filled_by(40, seed => {
-    outcomes(rows, Settings { ..default_settings, tolerance: 49 }, seed)
+    outcomes(orders, Settings { ..default_settings, tolerance: 49 }, seed)
       .any(one => one.is_wrong_pass())
   })
 
   var failed_checks = 0
   for seed in 0..30 {
     for check in 0..5 {
-      product = tune(rows, parse_search("--tolerance 49 --check {check}"), seed)[0]
+      tuning = tune(orders, parse_search("--tolerance 49 --check {check}"), seed)[0]
       is_usable =
-        product.trials[0].totals.passed > 0 and not is_fooled[seed..=seed + check].has(true)
-      expect (product.choice() is not none) == is_usable
-      failed_checks += Int(product.trials[0].rating is :failed_check)
+        tuning.trials[0].totals.passed > 0 and not is_fooled[seed..=seed + check].has(true)
+      expect (tuning.choice() is not none) == is_usable
+      failed_checks += Int(tuning.trials[0].rating is :failed_check)
     }
   }
 

@@ -10,7 +10,7 @@ const headings: List<Text> = [
 ]
 
 pub fn format(tunings: [Tuning]) -> Text {
-  rows = tunings.flat_map(product => product.trials.map(trial => cells(product.name, trial)))
+  rows = tunings.flat_map(tuning => tuning.trials.map(trial => cells(tuning.name, trial)))
   alignments: List<unicode.Align> = headings.map(heading => {
     if heading is "product" | "result" { unicode.Align.left } else { unicode.Align.right }
   })
@@ -44,6 +44,6 @@ table label(rating: Rating) -> Str {
 
 fn summary(tunings: [Tuning]) -> Text {
   noun = if tunings.size == 1 { "product" } else { "products" }
-  tuned = tunings.count(product => product.choice() is not none)
+  tuned = tunings.count(tuning => tuning.choice() is not none)
   "\n{tunings.size} {noun}: {tuned} tuned, {tunings.size - tuned} with no choice\n"
 }

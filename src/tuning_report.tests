@@ -31,7 +31,7 @@ test "a cost of any size is printed to the nearest tenth, with a half going up" 
 ) {
   whole = Integer.from_int(Int(digits) + 1).mul(Integer.from_int(10).pow(zeros % 40))
   (tenth, offset) = (each(0..10), each(-50_000, 0, 49_999))
-  var product = with_one_trial("a", 0, 0, :chosen)
-  product.trials[0].cost = whole.mul_int(1_000_000).add_int(tenth * 100_000 + offset)
-  expect format([product]).contains(" {whole}.{tenth}  chosen\n")
+  var tuning = with_one_trial("a", 0, 0, :chosen)
+  tuning.trials[0].cost = whole.mul_int(1_000_000).add_int(tenth * 100_000 + offset)
+  expect format([tuning]).contains(" {whole}.{tenth}  chosen\n")
 }
