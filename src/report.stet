@@ -1,9 +1,9 @@
 // Words the results: a line for each bottle as it's filled, and the totals at the end.
-import big { Integer }
 import unicode
 import ./bench { Outcome }
 import ./firmware/bottle { Bottle, Doubt }
 import ./orders { Order }
+import ./seconds
 import ./totals { Totals }
 
 pub type Report { name_width: Size, number_width: Size }
@@ -46,36 +46,18 @@ pub fn Report.line(self, number: Int, name: Str, outcome: Outcome) -> Text {
     @number("{outcome.truth.tablets}"),
     @number("{outcome.truth.fragments}"),
     @number("{outcome.truth.held}"),
-    seconds(Integer.from_int(outcome.micros)).pad_start(@number_width + 2),
+    seconds.format(outcome.micros).pad_start(@number_width + 2),
     "{describe_doubts(outcome.bottle)}{warning}\n",
   ].join("  ")
 }
 
 pub fn summary(totals: Totals) -> Text {
-  "\n{totals.bottles.with_noun("bottle")} in {seconds(Integer.from_int(totals.micros))} s: "
+  "\n{totals.bottles.with_noun("bottle")} in {seconds.format(totals.micros)} s: "
     + "{totals.passed.with_commas()} passed ({totals.wrongly_passed.with_commas()} wrongly), "
     + "{totals.for_review().with_commas()} for review\n"
 }
 
 fn Report.number(self, text: Str) -> Text { text.pad_start(@number_width) }
-
-// Words a time or a cost, to the nearest tenth of a second.
-pub fn seconds(micros: Integer) -> Text {
-  require not micros.negative
-
-  var digits = nearest_tenths(micros).decimal().pad_start(2, '0')
-  digits.insert(digits.size - 1, ".")
-  digits
-}
-
-fn nearest_tenths(micros: Integer) -> Integer {
-  // An exact half goes up.
-  claim if not micros.negative {
-    -50_000 <= micros.value() - result.value() * 100_000 < 50_000
-  }
-
-  micros.div_rounded(Integer.from_int(100_000), :half_up) else never
-}
 
 table noun(doubt: Doubt) -> Str {
   :fragment       => "suspected fragment"

@@ -1,7 +1,6 @@
 // Words the results of tuning: a line for each trial, and how many products have a choice.
-import big { Integer }
 import unicode
-import ./report { seconds }
+import ./seconds
 import ./tuning { Rating, Trial, Tuning }
 
 const headings: List<Text> = [
@@ -28,8 +27,8 @@ fn cells(name: Str, trial: Trial) -> List<Text> {
     "{trial.totals.passed}",
     "{trial.totals.wrongly_passed}",
     "{trial.totals.for_review()}",
-    seconds(Integer.from_int(trial.totals.micros)),
-    seconds(trial.cost),
+    seconds.format(trial.totals.micros),
+    seconds.format_big(trial.cost),
     label(trial.rating),
   ]
 }
@@ -43,6 +42,7 @@ table label(rating: Rating) -> Str {
 }
 
 fn summary(tunings: [Tuning]) -> Text {
+  // `with_noun` would put a comma in 1,000, and no number in this report has one.
   noun = if tunings.size == 1 { "product" } else { "products" }
   tuned = tunings.count(tuning => tuning.choice() is not none)
   "\n{tunings.size} {noun}: {tuned} tuned, {tunings.size - tuned} with no choice\n"

@@ -1,3 +1,4 @@
+import big { Integer }
 import ./settings { Settings, default_settings }
 import ./totals { Totals }
 
@@ -23,6 +24,11 @@ test "a column is as wide on the screen as its widest cell, whichever product ha
     2 products: 1 tuned, 1 with no choice
 
     """
+}
+
+test "the totals have no commas" {
+  tunings = List.filled(1000, with_one_trial("a", 0, 0, :chosen))
+  expect summary(tunings) == "\n1000 products: 1000 tuned, 0 with no choice\n"
 }
 
 test "a cost of any size is printed to the nearest tenth, with a half going up" (
