@@ -7,7 +7,8 @@ pub fn format(micros: Int) -> Text { format_big(Integer.from_int(micros)) }
 pub fn format_big(micros: Integer) -> Text {
   require not micros.negative
 
-  var digits = nearest_tenths(micros).decimal().pad_start(2, '0')
+  var digits = nearest_tenths(micros).decimal()
+  if digits.size == 1 { digits.insert(0, "0") }
   digits.insert(digits.size - 1, ".")
   digits
 }
