@@ -62,7 +62,9 @@ pub fn Bench.fill(
         and any Learner.add returned lesson { lesson == :learned(known) })
   }
 
-  claim if result.bottle.times(:no_calibration) > 0 { identical(@calibrations, old @calibrations) }
+  claim if result.bottle.times(:failed_calibration) > 0 {
+    identical(@calibrations, old @calibrations)
+  }
 
   // What's tried is the given stock on the given settings.
   claim before Counter.new(tried, _, _, _) { tried == settings }

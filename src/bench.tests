@@ -51,7 +51,7 @@ test "a pass is wrong with a tablet too few, a tablet too many or a fragment" {
   filled.record(:tablets(3), :bottle)
   expect Outcome { bottle: filled, truth, micros: 0 }.is_wrong_pass() == is_wrong
 
-  filled.raise(:garbled_edges)
+  filled.raise(:garbled_shadow)
   expect not Outcome { bottle: filled, truth, micros: 0 }.is_wrong_pass()
 }
 
@@ -114,7 +114,7 @@ test "any stock on any settings ends with the order reached, or a reason why not
   var bench = Bench(seed)
   filled = bench.fill(settings, as_product(stock), ordered).bottle
   expect filled.count >= ordered
-    or filled.times(:queue_overflow) + filled.times(:no_calibration) > 0
+    or filled.times(:queue_overflow) + filled.times(:failed_calibration) > 0
 }
 
 test "the pieces that were learned from never reach the bottle" (

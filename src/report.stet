@@ -78,12 +78,12 @@ fn Report.lay_out(self, cells: Cells) -> Text {
 fn Report.number(self, text: Str) -> Text { text.pad_start(@number_width) }
 
 table noun(doubt: Doubt) -> Str {
-  :fragment       => "suspected fragment"
-  :unclear_shadow => "unclear shadow"
-  :caught_at_gate => "gate conflict"
-  :garbled_edges  => "garbled shadow"
-  :queue_overflow => "queue overflow"
-  :no_calibration => "failed calibration"
+  :fragment           => "suspected fragment"
+  :unclear_shadow     => "unclear shadow"
+  :gate_conflict      => "gate conflict"
+  :garbled_shadow     => "garbled shadow"
+  :queue_overflow     => "queue overflow"
+  :failed_calibration => "failed calibration"
 }
 
 fn describe_doubts(bottle: Bottle) -> Text {

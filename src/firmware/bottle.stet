@@ -9,10 +9,10 @@ pub type OrderSize = Int where it >= 1
 pub type Doubt =
   | fragment
   | unclear_shadow
-  | caught_at_gate
-  | garbled_edges
+  | gate_conflict
+  | garbled_shadow
   | queue_overflow
-  | no_calibration
+  | failed_calibration
 
 const doubt_kinds = Doubt.all.size
 
@@ -87,6 +87,6 @@ pub fn Bottle.record(edit self, finding: Finding, destination: Destination) {
   match destination {
     :bottle => @count = Size.of(@count + tablets) else panic("no bottle is fed 2^56 tablets")
     :held => {}
-    :unsure => @raise(:caught_at_gate)
+    :unsure => @raise(:gate_conflict)
   }
 }

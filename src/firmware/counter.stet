@@ -57,7 +57,7 @@ pub type Counter {
   claim @phase.is_stopped()
     == (@bottle.count >= @bottle.ordered
       or @bottle.times(:queue_overflow) > 0
-      or @bottle.times(:no_calibration) > 0)
+      or @bottle.times(:failed_calibration) > 0)
   claim every method {
     if (old @phase).is_stopped() { @phase.is_stopped() and @outputs().drive == 0 }
   }
@@ -102,7 +102,7 @@ pub type Counter {
   }
   claim every judged in @history.judged { @gate.sends(judged.shadow, judged.destination) }
   claim if @bottle.times(:queue_overflow) > 0 { @queue.has_overflowed }
-  claim if @bottle.times(:no_calibration) > 0 { @calibration is none }
+  claim if @bottle.times(:failed_calibration) > 0 { @calibration is none }
 
   // A verdict is final.
   claim every pub method {
@@ -123,15 +123,15 @@ spec fn Counter.has_read(self, earlier: Counter, edges: [Edge]) -> Bool {
   ends_dark = earlier.phase is not :done and @phase is :done and @tracker.is_dark()
   has_given_up = @calibration is none and @phase.is_stopped()
   @tracker == reading.tracker
-    and @bottle.times(:garbled_edges)
-      == earlier.bottle.times(:garbled_edges) + reading.garbled + Int(ends_dark)
+    and @bottle.times(:garbled_shadow)
+      == earlier.bottle.times(:garbled_shadow) + reading.garbled + Int(ends_dark)
     and (has_given_up or @history.shadows() == earlier.history.shadows() + reading.shadows)
 }
 
 // Whether this is `earlier` with just one more shadow dealt with.
 spec fn Counter.has_added(self, earlier: Counter, shadow: Shadow) -> Bool {
   @history.shadows() == earlier.history.shadows() + [shadow]
-    and @bottle.times(:garbled_edges) == earlier.bottle.times(:garbled_edges)
+    and @bottle.times(:garbled_shadow) == earlier.bottle.times(:garbled_shadow)
 }
 
 // Whether a stop that came before `now` stands, and one that came at `now` allows time to settle.
@@ -241,7 +241,7 @@ pub fn Counter.poll(edit self, now: Time) {
       } else {
         @judge(shadow, now)
       }
-      :garbled => @bottle.raise(:garbled_edges)
+      :garbled => @bottle.raise(:garbled_shadow)
     }
   }
 
@@ -253,7 +253,7 @@ pub fn Counter.poll(edit self, now: Time) {
 
   if @phase is :opening(until) and now >= until { @phase = :filling }
   if @phase is :settling(until) and now >= until {
-    if @tracker.is_dark() { @bottle.raise(:garbled_edges) }
+    if @tracker.is_dark() { @bottle.raise(:garbled_shadow) }
     @phase = :done
   }
 }
@@ -298,7 +298,7 @@ pub fn Counter.finished_bottle(self) -> Bottle? {
     finished.passes()
       == (@history.tablets() == finished.ordered
         and @history.is_beyond_doubt()
-        and finished.times(:garbled_edges) == 0
+        and finished.times(:garbled_shadow) == 0
         and not @queue.has_overflowed)
   }
 
@@ -322,7 +322,7 @@ fn Counter.learn(edit self, shadow: Shadow, now: Time) {
     match lesson {
       :needs_more => @phase is :learning
       :learned(learned) => @calibration == learned and @phase is :opening(_)
-      :inconsistent => @bottle.times(:no_calibration) > 0
+      :inconsistent => @bottle.times(:failed_calibration) > 0
     }
   }
 
@@ -334,7 +334,7 @@ fn Counter.learn(edit self, shadow: Shadow, now: Time) {
       @phase.start_opening(edit @gate, now, settling_time(@settings))
     }
     :inconsistent => {
-      @bottle.raise(:no_calibration)
+      @bottle.raise(:failed_calibration)
       @phase.stop(edit @gate, now, @settings)
     }
   }

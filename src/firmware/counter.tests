@@ -143,14 +143,14 @@ test "a garbled edge sends an exact bottle for review, whenever it comes" {
   }
 
   finished = hand.finish()
-  expect finished.count == 2 and finished.times(:garbled_edges) == 1 and not finished.passes()
+  expect finished.count == 2 and finished.times(:garbled_shadow) == 1 and not finished.passes()
 }
 
 test "a beam that's still dark at the end is a doubt" {
   var hand = ready_for(1)
   hand.drop(:single)
   hand.counter.on_edge(Edge { at: hand.now, beam: :side, change: :darkened })
-  expect hand.finish().times(:garbled_edges) == 1
+  expect hand.finish().times(:garbled_shadow) == 1
 }
 
 test "a calibration is kept for the same product, but not for another of the same size" {
@@ -165,7 +165,7 @@ test "if learning fails, the gate never opens" {
   var hand = Hand { counter: Counter(quick, aspirin, 1, none) }
   for fall in [Fall.single, :pair, :fragment, :single] { hand.drop(fall) }
   finished = hand.finish()
-  expect finished.count == 0 and finished.times(:no_calibration) == 1
+  expect finished.count == 0 and finished.times(:failed_calibration) == 1
   expect hand.counter.calibration is none and hand.counter.outputs().gate.open_at is none
 }
 

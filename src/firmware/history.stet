@@ -31,5 +31,5 @@ pub spec fn History.explains(self, bottle: Bottle) -> Bool {
   bottle.count == @tablets()
     and bottle.times(:fragment) == @judged.count(one => one.finding is :fragment)
     and bottle.times(:unclear_shadow) == @judged.count(one => one.finding is :unclear(_))
-    and bottle.times(:caught_at_gate) == @judged.count(one => one.destination is :unsure)
+    and bottle.times(:gate_conflict) == @judged.count(one => one.destination is :unsure)
 }
