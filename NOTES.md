@@ -21,7 +21,7 @@
 - The command line's own `--slow` can't be above its `--fast`, even if a settings file replaces them for every product.
 
 ### Learning
-- Learning takes the median shadow, on the product's own settings. It fails unless two thirds of the samples match that, and its duration is within 15% of what the product's length predicts. The bottle then goes for review empty.
+- A product is learned on its own settings. If that fails, the bottle goes for review empty.
 - The tablets that are learned from fall with the gate shut, so a fragment among them isn't held against the bottle. A garbled edge or an overflow during learning does send it for review.
 - An overflow doesn't cut learning short if all the samples were queued before the first edge was lost.
 
@@ -40,6 +40,6 @@
 - The table's columns are as wide as their widest cell or heading. No number has commas, in the table or in the line below it.
 
 ### Saving
-- `--save` replaces its file whole or not at all. With no choices, it leaves just the header.
+- With no choices, `--save` leaves just the header in its file.
 - Its path is compared with the inputs again just before saving. If it has come to lead to one, or can't be looked at, that's a failed save.
 - The table is printed even if the save fails, and the file is saved even if the table is lost. Either gives 3.
